@@ -1,0 +1,41 @@
+// Reads the desk's approval file, which is CSV with a row for each approval.
+import csv
+import error
+import time
+import unicode
+import ./book { Approval, Listing, Security, Shares }
+
+const columns = ["ticker", "issuer", "lender", "shares", "expires"]
+
+// One bad row refuses the whole file, so that nobody trades on part of it without knowing.
+pub fn parse(contents: [u8]) -> List<Listing> {
+  text = contents.utf8() else fail error.other("it isn't UTF-8 text")
+  var reader = csv.named_reader(text, ','), listings = List<Listing>()
+  reader.rename_columns(name => name.trim().lower_ascii())
+  for column in columns {
+    if not reader.names.has(column) { fail error.other("it has no column named {column}") }
+  }
+
+  while reader.next() { listings.push(parse_row(reader)) }
+
+  listings
+}
+
+fn parse_row(reader: csv.Reader) -> Listing {
+  shares = parse_shares(cell(reader, "shares"))
+    else fail error.other("line {reader.line}: shares must be a whole number, 0 or more")
+  expires = time.parse(cell(reader, "expires"))
+    else fail error.other("line {reader.line}: expires must look like 2027-01-07T16:00:00-05:00")
+  Listing {
+    security: Security { ticker: cell(reader, "ticker"), issuer: cell(reader, "issuer") },
+    approval: Approval { lender: cell(reader, "lender"), shares, expires },
+  }
+}
+
+fn parse_shares(text: Str) -> Shares? { Shares.of(try text.to_int()) }
+
+fn cell(reader: csv.Reader, column: Str) -> Str {
+  text = unicode.trim(reader.get(column) else panic("the header was checked"))
+  if text.is_empty() { fail error.other("line {reader.line}: {column} is blank") }
+  text
+}

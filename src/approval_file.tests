@@ -1,0 +1,43 @@
+import ./samples { at, header }
+
+fn problem(contents: [u8]) -> Text {
+  _ = parse(contents) catch e { return "{e}" }
+  "none"
+}
+
+test "columns are found by name, as a spreadsheet writes them" {
+  text = "\u{feff}Expires, Shares,Rate,Lender,Issuer,Ticker\r\n"
+    + "2027-01-07T11:00:00-05:00, 0 ,0.3,Elm,\"Apple, Inc.\", AAPL\r\n\r\n"
+  expect parse(text) == [
+    Listing {
+      security: Security { ticker: "AAPL", issuer: "Apple, Inc." },
+      approval: Approval { lender: "Elm", shares: 0, expires: at("16:00:00") },
+    },
+  ]
+}
+
+test "a header alone has no approvals, but an empty file is refused" {
+  expect parse(header).is_empty()
+  expect problem("") == "it has no column named ticker"
+  expect problem("ticker,issuer,lender,shares\n") == "it has no column named expires"
+}
+
+test "a bad count is refused by its line" {
+  shares = each("-1", "1.5", "many", "9223372036854775808")
+  expect problem(
+    "{header}A,Acme,Elm,1,2027-01-07T16:00:00Z\nA,Acme,Elm,{shares},2027-01-07T16:00:00Z"
+  ) == "line 3: shares must be a whole number, 0 or more"
+}
+
+test "an expiry needs a time and an offset" {
+  expires = each("2027-01-07", "2027-01-07T16:00:00", "2027-02-30T16:00:00Z")
+  expect problem("{header}A,Acme,Elm,1,{expires}").starts_with("line 2: expires must look like")
+}
+
+test "blank cells, short rows and other encodings are refused" {
+  expect problem("{header} ,Acme,Elm,1,2027-01-07T16:00:00Z") == "line 2: ticker is blank"
+  expect problem("{header}A,Acme,Elm").contains("line 2")
+  expect problem([0xff, 0xfe]) == "it isn't UTF-8 text"
+}
+
+test "no row makes the reader panic" (row: Text) { _ = problem(header + row) }

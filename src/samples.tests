@@ -1,0 +1,31 @@
+// Sample data for the other tests.
+import idmap { Id }
+import time
+import ./approval_file
+import ./book { Book, Security }
+
+pub const header = "ticker,issuer,lender,shares,expires\n"
+
+pub const approvals = """
+  ticker,issuer,lender,shares,expires
+  TSLA,Tesla Inc.,Northbank,300,2027-01-07T16:00:00Z
+  AAPL,Apple Inc.,Northbank,5000,2027-01-07T16:00:00Z
+  AAPL,APPLE INC,Harbor Trust,2000,2027-01-07T12:00:00Z
+  MSFT,Microsoft Corp.,Harbor Trust,800,2027-01-07T09:00:00Z
+
+  """
+
+// Returns a time on the day of the samples, such as "10:00:00".
+pub fn at(time_of_day: Str) -> Moment {
+  time.parse("2027-01-07T{time_of_day}Z") else panic("that isn't a time")
+}
+
+pub fn book_of(text: Str) -> Book {
+  var book = Book.new()
+  book.replace_approvals(approval_file.parse(text))
+  book
+}
+
+pub fn id_of(book: Book, ticker: Str) -> Id<Security> {
+  book.securities.find(ticker) else panic("there's no {ticker}")
+}
