@@ -29,3 +29,103 @@ test "the largest approvals, with the latest expiry, add up exactly" {
   book = book_of(header + row + row)
   expect "{book.approved(id_of(book, "X"), at("10:00:00"))}" == "18446744073709551614"
 }
+
+fn apple_hold(order: Str, shares: HeldShares) -> Hold { Hold { order, ticker: "AAPL", shares } }
+
+test "a hold may take every usable share, but not one more" {
+  var book = book_of(samples.approvals)
+  now = at("10:00:00")
+  book.place(apple_hold("A", 6000), now)
+  expect book.place(apple_hold("B", 1001), now) fails :too_few_usable(1000)
+  book.place(apple_hold("B", 1000), now)
+  expect book.usable(id_of(book, "AAPL"), now) == 0 and book.usable(id_of(book, "TSLA"), now) == 300
+}
+
+test "an order has one hold, which is released once" {
+  var book = book_of(samples.approvals)
+  now = at("10:00:00")
+  book.place(apple_hold("A", 100), now)
+  expect book.place(Hold { order: "A", ticker: "TSLA", shares: 1 }, now) fails :already_held(_)
+  expect book.release("A") == apple_hold("A", 100)
+  expect book.release("A") fails :not_held
+  expect book.usable(id_of(book, "AAPL"), now) == 7000
+}
+
+test "a release doesn't bring back shares whose approval has expired" {
+  var book = book_of(samples.approvals)
+  apple = id_of(book, "AAPL")
+  book.place(apple_hold("A", 3000), at("10:00:00"))
+  book.place(apple_hold("B", 4000), at("10:00:00"))
+
+  noon = at("12:00:00")
+  expect book.usable(apple, noon) == 0 and book.uncovered(apple, noon) == 2000
+  _ = book.release("A")
+  expect book.usable(apple, noon) == 1000 and book.uncovered(apple, noon) == 0
+}
+
+// There are few tickers, orders and times, so that random steps often meet.
+type Few = Int where 0 <= it <= 2
+type Count = Int where 1 <= it <= 6
+data Row { ticker: Few, shares: Count, hour: Few }
+
+type Step =
+  | reload(List<Row>)
+  | place(order: Few, ticker: Few, shares: Count)
+  | release(order: Few)
+  | set_clock(hour: Few)
+
+// The spec's rules, over plain lists.
+data Model { rows: List<Row> = [], holds: List<Hold> = [], hour: Int = 0 }
+
+fn Model.usable(self, ticker: Few) -> Int {
+  var shares = 0
+  for row in @rows {
+    if row.ticker == ticker and not row.hour <= @hour { shares += row.shares }
+  }
+
+  for hold in @holds {
+    if hold.ticker == "T{ticker}" { shares -= hold.shares }
+  }
+
+  if shares < 0 { 0 } else { shares }
+}
+
+fn is_accepted<E>(action: fn() fails E) -> Bool {
+  action() catch _ { return false }
+  true
+}
+
+test "a Book agrees with plain lists" (first: List<Row>, steps: List<Step>) {
+  var book = Book.new(), model = Model {}
+  all_steps: List<Step> = [:reload(first)]
+  for step in all_steps + steps {
+    match step {
+      :reload(rows) => {
+        lines =
+          rows.map(row => "T{row.ticker},Acme,Elm,{row.shares},2027-01-07T0{row.hour}:00:00Z\n")
+        book.replace_approvals(approval_file.parse(header + lines.join("")))
+        model.rows = rows
+      }
+      :place(order, ticker, shares) => {
+        hold = Hold { order: "O{order}", ticker: "T{ticker}", shares }
+        is_allowed =
+          shares <= model.usable(ticker) and model.holds.all(it => it.order != hold.order)
+        expect is_accepted(() => book.place(hold, at("0{model.hour}:00:00"))) == is_allowed
+        if is_allowed { model.holds.push(hold) }
+      }
+      :release(order) => {
+        is_held = model.holds.any(it => it.order == "O{order}")
+        expect is_accepted(() => { _ = book.release("O{order}") }) == is_held
+        model.holds.retain(it => it.order != "O{order}")
+      }
+      :set_clock(hour) => model.hour = hour
+    }
+
+    for ticker in 0..=2 {
+      security = book.securities.find("T{ticker}") else continue
+      expect book.usable(security, at("0{model.hour}:00:00")) == model.usable(ticker)
+      expect book.holds_of(security)
+        == model.holds.filter(it => it.ticker == "T{ticker}").sorted_by(it => it.order[..])
+    }
+  }
+}
