@@ -1,5 +1,7 @@
 // The desk's securities, their lenders' approvals and the holds of pending orders. There are no
 // ports here, so the caller says what time it is.
+part book_proofs
+
 import idmap { Groups, Id, IdMap, NamedIdMap }
 
 pub type Shares = Int where it >= 0
@@ -30,6 +32,16 @@ pub type Book {
   claim @approval_links.joins(@securities.by_id, @approvals)
   claim @hold_links.joins(@securities.by_id, @holds.by_id)
 
+  // Each hold is filed under its own order, and counts against the security that it names.
+  claim every order: Text {
+    if @holds.find(order) is some(id) { @holds.at(id).order == order }
+  }
+  claim every id: Id<Hold> {
+    if @holds.get(id) is some(hold) {
+      @hold_links.owner_of(id) is some(owner) and @securities.find(hold.ticker) == owner
+    }
+  }
+
 pub fn Book.new() -> Book { Book {} }
 
 // Returns the security's approvals, expired or not, with the earliest expiry first.
@@ -44,10 +56,7 @@ pub fn Book.holds_of(self, security: Id<Security>) -> List<Hold> {
 
 // Returns the total of the security's unexpired approvals.
 pub fn Book.approved(self, security: Id<Security>, now: Moment) -> Total {
-  claim result >= 0
-  claim result == @approval_links.members_of(security).sum(id => {
-    if @approvals.at(id).expires <= now { 0 } else { @approvals.at(id).shares }
-  })
+  claim result == @unexpired_total(security, now)
 
   @approval_links.members_of(security).sum(id => {
     approval = @approvals.at(id)
@@ -57,21 +66,44 @@ pub fn Book.approved(self, security: Id<Security>, now: Moment) -> Total {
 
 // Returns the total of the security's holds.
 pub fn Book.held(self, security: Id<Security>) -> Total {
+  claim result == @held_total(security)
+
   @hold_links.members_of(security).sum(id => i128(@holds.at(id).shares))
 }
 
 // Holds can add up to more than is approved, since an approval may expire or be cut after they're
 // granted. Nothing is usable then.
 pub fn Book.usable(self, security: Id<Security>, now: Moment) -> Total {
+  claim 0 <= result <= @unexpired_total(security, now)
+  claim result == max(@unexpired_total(security, now) - @held_total(security), 0)
+
   max(@approved(security, now) - @held(security), 0)
 }
 
 // Returns how many of the held shares have no unexpired approval behind them.
 pub fn Book.uncovered(self, security: Id<Security>, now: Moment) -> Total {
+  claim result == max(@held_total(security) - @unexpired_total(security, now), 0)
+
   max(@held(security) - @approved(security, now), 0)
 }
 
 pub fn Book.place(edit self, hold: Hold, now: Moment) {
+  spec found = (old @securities).find(hold.ticker)
+
+  // It's granted exactly when the order has no hold yet, and the shares are usable.
+  claim succeeds
+    == (old @hold_for(hold.order) is none
+      and found is some(it)
+      and hold.shares <= (old self).usable(it, now))
+  claim if fails { identical(self, old self) }
+
+  // A grant never leaves more shares held than are approved.
+  claim if succeeds {
+    found is some(it) and @held_total(it) <= @unexpired_total(it, now)
+  }
+
+  claim if succeeds { @is_with_hold(old self, hold) }
+
   if @holds.find(hold.order) is some(id) { fail Refusal.already_held(@holds.at(id)) }
   security = @securities.find(hold.ticker) else fail Refusal.too_few_usable(0)
   usable = @usable(security, now)
@@ -79,18 +111,49 @@ pub fn Book.place(edit self, hold: Hold, now: Moment) {
 
   id = @holds.add(hold.order, hold) else panic("the order has no hold yet")
   @hold_links.put(security, id)
+  prove every other: Id<Security> {
+    @held_total(other)
+      == (old self).held_total(other) + if other == security { hold.shares } else { 0 }
+  } by {
+    one_more_hold(self, old self, id, other)
+  }
 }
 
 // Removes the order's hold, and returns it.
 pub fn Book.release(edit self, order: Str) -> Hold {
+  claim fails == (old @hold_for(order) is none)
+  claim if fails { identical(self, old self) }
+  claim if succeeds {
+    result.order == order and (old self).is_with_hold(self, result)
+  }
+
+  // Unless its security was short of approvals, exactly its shares become usable again.
+  claim if succeeds and @securities.find(result.ticker) is some(it) {
+    every now: Moment {
+      if (old self).uncovered(it, now) == 0 {
+        @usable(it, now) == (old self).usable(it, now) + result.shares
+      }
+    }
+  }
+
   id = @holds.find(order) else fail Refusal.not_held
   _ = @hold_links.remove_member(id)
-  @holds.remove(id) else panic("the hold was just found")
+  hold = @holds.remove(id) else panic("the hold was just found")
+  prove every other: Id<Security> {
+    (old self).held_total(other)
+      == @held_total(other) + if @securities.find(hold.ticker) == other { hold.shares } else { 0 }
+  } by {
+    one_more_hold(old self, self, id, other)
+  }
+
+  hold
 }
 
 // Puts these approvals in place of all the earlier ones. A security is never removed, so that an id
 // on the screen stays valid.
 pub fn Book.replace_approvals(edit self, listings: [Listing]) {
+  claim identical(@holds, old @holds) and identical(@hold_links, old @hold_links)
+
   @approvals.clear()
   @approval_links = Groups.new()
   for listing in listings {

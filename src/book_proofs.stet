@@ -1,0 +1,76 @@
+// The terms that book.stet's claims use, and the lemmas that prove them.
+part of book
+
+spec fn Book.hold_for(self, order: Text) -> Hold? { @holds.get(try @holds.find(order)) }
+
+spec fn Book.unexpired_total(self, security: Id<Security>, now: Moment) -> Int {
+  claim result >= 0
+
+  @approval_links.members_of(security).sum(id => {
+    if @approvals.get(id) is some(it) and not it.expires <= now { it.shares } else { 0 }
+  })
+}
+
+spec fn Book.shares_of(self, id: Id<Hold>) -> Int { @holds.get(id)?.shares else 0 }
+
+spec fn Book.held_total(self, security: Id<Security>) -> Int {
+  claim result >= 0
+
+  @hold_links.members_of(security).sum(id => @shares_of(id))
+}
+
+// True if this book is `other` with one more hold.
+spec fn Book.is_with_hold(self, other: Book, hold: Hold) -> Bool {
+  identical(self, Book { ..other, holds: @holds, hold_links: @hold_links })
+    and other.hold_for(hold.order) is none
+    and @hold_for(hold.order) == hold
+    and every order: Text {
+      order == hold.order or @hold_for(order) == other.hold_for(order)
+    }
+    and every security: Id<Security> {
+      @held_total(security)
+        == other.held_total(security)
+          + if @securities.find(hold.ticker) == security { hold.shares } else { 0 }
+    }
+}
+
+spec fn has_no_repeats(ids: [Id<Hold>]) -> Bool {
+  every j in 0..ids.size {
+    every i in 0..j { ids[i] != ids[j] }
+  }
+}
+
+// Groups says which members a group has, but not in what order.
+proof fn order_is_ignored(a: [Id<Hold>], b: [Id<Hold>], f: fn(Id<Hold>) -> Int) {
+  require has_no_repeats(a), has_no_repeats(b)
+  require every id in a { b.has(id) }, every id in b { a.has(id) }
+  claim a.sum(f) == b.sum(f)
+
+  if a.last() is some(last) and b.find(last) is some(at) {
+    sum_without(b, at, f)
+    order_is_ignored(a[..a.size - 1], b.without(at), f)
+  }
+}
+
+// Linking one more hold adds its shares to its own security's total, and to no other.
+proof fn one_more_hold(more: Book, fewer: Book, added: Id<Hold>, security: Id<Security>) {
+  require fewer.hold_links.owner_of(added) is none
+  require every id: Id<Hold> {
+    id == added
+      or (more.hold_links.owner_of(id) == fewer.hold_links.owner_of(id)
+        and more.shares_of(id) == fewer.shares_of(id))
+  }
+
+  claim more.held_total(security)
+    == fewer.held_total(security)
+      + if more.hold_links.owner_of(added) == security { more.shares_of(added) } else { 0 }
+
+  before = fewer.hold_links.members_of(security)
+  after = more.hold_links.members_of(security)
+  sum_same(before, id => more.shares_of(id), id => fewer.shares_of(id))
+  if more.hold_links.owner_of(added) == security {
+    order_is_ignored(after, before + [added], id => more.shares_of(id))
+  } else {
+    order_is_ignored(after, before, id => more.shares_of(id))
+  }
+}
