@@ -44,6 +44,12 @@ pub type Book {
 
 pub fn Book.new() -> Book { Book {} }
 
+// True if the security has an approval, expired or not, or a hold.
+pub fn Book.is_listed(self, security: Id<Security>) -> Bool {
+  not (@approval_links.members_of(security).is_empty()
+    and @hold_links.members_of(security).is_empty())
+}
+
 // Returns the security's approvals, expired or not, with the earliest expiry first.
 pub fn Book.approvals_of(self, security: Id<Security>) -> List<Approval> {
   @approval_links.members_of(security).map(id => @approvals.at(id)).sorted_by(it => it.expires)

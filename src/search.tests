@@ -1,0 +1,63 @@
+import ./approval_file
+import ./book { Hold }
+import ./samples { at, book_of, header }
+
+// Each line is a ticker and an issuer.
+fn book_with(lines: [Str]) -> Book {
+  book_of(header + lines.map(line => "{line},Elm,1,2027-01-07T16:00:00Z\n").join(""))
+}
+
+fn tickers(book: Book, typed: Str) -> Text {
+  Search.new(typed).rank(book).map(id => book.securities.at(id).ticker).join(" ")
+}
+
+test "part of a ticker or a name finds it, whatever the case or accents" {
+  book = book_with(["MSFT,Microsoft Corp.", "NSRGY,Nestlé SA", "AAPL,Apple Inc."])
+  expect tickers(book, each("msf", "MICRO", "mcsft", " corp micro ")) == "MSFT"
+  expect tickers(book, each("nestle", "NESTLÉ")) == "NSRGY"
+  expect tickers(book, "zzz") == ""
+}
+
+test "with nothing typed, everything is listed in ticker order" {
+  expect tickers(book_of(samples.approvals), each("", " ")) == "AAPL MSFT TSLA"
+}
+
+test "a better match comes first" {
+  expect tickers(book_with(["AAA,Big Anchor Ink", "ZZZ,Bank One"]), "bank") == "ZZZ AAA"
+}
+
+test "a whole ticker comes first" {
+  book = book_with(["AGM,Federal Agricultural", "FDX,FedEx", "F,Ford Motor"])
+  expect tickers(book, "f") == "F AGM FDX"
+}
+
+test "equal matches are in ticker order, whatever their lengths or places in the file" {
+  book = book_with(["Z,Bank Z", "AAAAA,Bank of a Much Longer Name", "MM,Bank MM"])
+  expect tickers(book, "bank") == "AAAAA MM Z"
+}
+
+test "a slash makes no difference to the rank" {
+  book = book_with(["NVS,Novo Systems", "NVO,Novo Nordisk A/S", "BRK/B,Berkshire"])
+  expect tickers(book, "novo") == "NVO NVS" and tickers(book, "brk/b") == "BRK/B"
+}
+
+test "a security that has left the file is listed only while it has a hold" {
+  var book = book_of(samples.approvals)
+  book.place(Hold { order: "A", ticker: "TSLA", shares: 1 }, at("10:00:00"))
+  book.replace_approvals(approval_file.parse(header))
+  expect tickers(book, "") == "TSLA"
+  _ = book.release("A")
+  expect tickers(book, "") == ""
+}
+
+type Letter = a | b | c
+
+test "the order of the file never changes the ranking" (
+  names: List<List<Letter>>,
+  typed: List<Letter>,
+) {
+  lines = List.filled_by(names.size, i => "T{i},X{names[i].map(it => "{it.name}").join("")}")
+  text = typed.first_items(3).map(it => "{it.name}").join("")
+  expect tickers(book_with(lines.map(it => it[..])), text)
+    == tickers(book_with(lines.reversed().map(it => it[..])), text)
+}
