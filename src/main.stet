@@ -4,7 +4,9 @@
 import cli
 import io
 import screen_io { ScreenIo }
+import system
 import terminal
+import zone
 import extra/term_ui as ui
 import ./app { App }
 import ./approval_file
@@ -39,9 +41,10 @@ fn main() -> u8 {
     return io.report(1, "locate-picker: can't load the approvals: {e}")
   }
 
+  local_zone = zone.local(system.time_zone()) catch e { return io.report(1, "locate-picker: {e}") }
   var book = Book.new()
   book.replace_approvals(listings)
-  var app = App.new(book)
+  var app = App.new(book, local_zone)
   ending = run_on_screen(edit app) catch e {
     return io.report(1, "locate-picker: can't use the terminal: {e}")
   }

@@ -1,15 +1,38 @@
 // What the screen shows, and what each key does.
+import idmap { Id }
 import extra/term_ui as ui
+import extra/tui { Run, Style }
 import ./app { App }
-import ./book { Total }
+import ./book { Security, Total }
+import ./search { Search }
+import ./wording
 
 // How often the screen is worked out again, so that an approval drops out as it expires.
 const tick = 100ms
 
+const muted = Style { dim: true }
+const matched = Style { color: :yellow, bold: true }
+const good = Style { color: :green, bold: true }
+const alarming = Style { color: :red, bold: true }
+
 const security_columns = [
   ui.TableColumn { title: "Ticker", width: :at_most(16) },
   ui.TableColumn { title: "Issuer" },
-  ui.TableColumn { title: "Approved", width: :fit, align: :right },
+  ui.TableColumn { title: "  Approved", width: :fit, align: :right },
+  ui.TableColumn { title: "      Held", width: :fit, align: :right },
+  ui.TableColumn { title: "    Usable", width: :fit, align: :right },
+]
+
+const approval_columns = [
+  ui.TableColumn { title: "Lender" },
+  ui.TableColumn { title: "Shares", width: :fit, align: :right },
+  ui.TableColumn { title: "Expires", width: :fit },
+  ui.TableColumn { title: "Left", width: :fixed(7), align: :right },
+]
+
+const hold_columns = [
+  ui.TableColumn { title: "Order" },
+  ui.TableColumn { title: "Shares", width: :fit, align: :right },
 ]
 
 // This runs again after every key or timer, so change the state only inside a handler, such as
@@ -17,26 +40,128 @@ const security_columns = [
 pub fn show(edit app: App) {
   now = Clock.now()
   _ = ui.every("clock", tick)
-  ui.panel("Locate Picker", () => security_table(edit app, now))
+  search_panel(edit app, now)
+  if app.selected_security() is some(security) {
+    ui.row(height: :percent(38), () => {
+      approvals_panel(edit app, security, now)
+      holds_panel(edit app, security, now)
+    })
+  }
+
+  if ui.is_pressed(:escape, help: "new search") {
+    app.typed.clear()
+    ui.focus("search")
+  }
+
   if ui.is_pressed(:char('q'), mods: :ctrl, help: "quit") { ui.quit() }
   ui.key_help()
 }
 
+fn search_panel(edit app: App, now: Moment) {
+  ui.panel("Locate Picker", height: :fill, () => {
+    ui.row(gap: 1, () => {
+      ui.label(">", style: matched)
+      _ = ui.text_input("search", edit app.typed, placeholder: "ticker or issuer name")
+      if ui.has_changed("typed", app.typed) { app.search() }
+      ui.label(app.matches.size.with_noun("match", "matches"), style: muted)
+      ui.label(app.zone.format("%T %Z", now))
+    })
+
+    ui.separator()
+    security_table(edit app, now)
+  })
+}
+
 fn security_table(edit app: App, now: Moment) {
-  app.selected = ui.table_list(
+  search = Search.new(app.typed)
+  selected = ui.table_list(
     "securities",
     security_columns,
-    app.rows.size,
+    app.matches.size,
     app.selected,
+    takes_focus: false,
     (row, column) => {
-      id = app.rows[row]
+      id = app.matches[row]
       match column {
-        0 => ui.label(app.book.securities.at(id).ticker)
-        1 => ui.label(app.book.securities.at(id).issuer)
-        else => ui.label(shares_text(app.book.approved(id, now)), align: :right)
+        0 => highlighted(app.book.securities.at(id).ticker, search)
+        1 => highlighted(app.book.securities.at(id).issuer, search)
+        2 => shares_cell(app.book.approved(id, now))
+        3 => shares_cell(
+          app.book.held(id),
+          if app.book.uncovered(id, now) > 0 { alarming } else { Style {} },
+        )
+        else => {
+          usable = app.book.usable(id, now)
+          shares_cell(usable, if usable > 0 { good } else { muted })
+        }
       }
     },
   )
+  app.select(selected)
 }
 
-fn shares_text(shares: Total) -> Text { "{shares}".with_commas() }
+// Shows a name, with the characters that matched picked out.
+fn highlighted(name: Str, search: Search) {
+  offsets = search.offsets(name)
+  var runs = List<Run>(), offset = 0
+  for char in name.chars {
+    style = if offsets.has(offset) { matched } else { Style {} }
+    if runs.last()?.style != style { runs.push(Run { text: "", style }) }
+    runs[runs.size - 1].text.push_char(char)
+    offset += char.utf8_size()
+  }
+
+  ui.styled_text(runs, wraps: false)
+}
+
+fn shares_cell(shares: Total, style: Style = Style {}) {
+  ui.label(wording.shares(shares), style: style, align: :right)
+}
+
+fn approvals_panel(edit app: App, security: Id<Security>, now: Moment) {
+  approvals = app.book.approvals_of(security)
+  ui.panel("{app.book.securities.at(security).ticker} approvals", width: :percent(68), () => {
+    if approvals.is_empty() { return ui.label("None in the approval file", style: muted) }
+
+    app.selected_approval = ui.table_list(
+      "approvals",
+      approval_columns,
+      approvals.size,
+      app.selected_approval,
+      (row, column) => {
+        approval = approvals[row]
+        is_live = approval.is_live(now)
+        style = if is_live { Style {} } else { muted }
+        match column {
+          0 => ui.label(approval.lender, style: style)
+          1 => shares_cell(approval.shares, style)
+          2 => ui.label(app.zone.format("%F %T %Z", approval.expires), style: style)
+          _ if is_live => ui.label(wording.time_left(approval.expires - now), align: :right)
+          else => ui.label("expired", style: Style { color: :red }, align: :right)
+        }
+      },
+    )
+  })
+}
+
+fn holds_panel(edit app: App, security: Id<Security>, now: Moment) {
+  holds = app.book.holds_of(security)
+  ui.panel("Holds", width: :fill, () => {
+    if holds.is_empty() { return ui.label("No pending orders", style: muted) }
+
+    app.selected_hold = ui.table_list(
+      "holds",
+      hold_columns,
+      holds.size,
+      app.selected_hold,
+      (row, column) => {
+        hold = holds[row]
+        if column == 0 { ui.label(hold.order) } else { shares_cell(hold.shares) }
+      },
+    )
+    uncovered = app.book.uncovered(security, now)
+    if uncovered > 0 {
+      ui.label("{wording.shares(uncovered)} not covered", style: alarming)
+    }
+  })
+}

@@ -1,5 +1,7 @@
 // A Session runs the view with no terminal.
 import clock { FakeClock }
+import zone { Zone }
+import ./book { Hold }
 import ./samples { at }
 
 with Clock = FakeClock { ms: at("10:00:00").ms(), frozen: true }
@@ -7,7 +9,10 @@ with Clock = FakeClock { ms: at("10:00:00").ms(), frozen: true }
 type Picker { app: App, session: ui.Session }
 
 fn Picker.start() -> Picker {
-  Picker { app: App.new(samples.book_of(samples.approvals)), session: ui.Session.new((80, 24)) }
+  Picker {
+    app: App.new(samples.book_of(samples.approvals), Zone.new_utc()),
+    session: ui.Session.new((80, 24)),
+  }
 }
 
 // Types the keys, and returns the screen's words, with one space between those on a line.
@@ -18,11 +23,46 @@ fn Picker.press(edit self, keys: Str) -> Text {
   frame.text().lines().map(line => line.replace("│", " ").words().list().join(" ")).join("\n")
 }
 
-test "each security is listed with its unexpired shares" {
+const down = "\x1b[B"
+const escape = "\x1b"
+
+test "each security is listed in ticker order, with its usable shares" {
   var picker = Picker.start()
-  screen = picker.press("")
-  expect screen.contains("AAPL Apple Inc. 7,000") and screen.contains("MSFT Microsoft Corp. 0")
+  expect picker.press("").contains("""
+    Ticker Issuer Approved Held Usable
+    AAPL Apple Inc. 7,000 0 7,000
+    MSFT Microsoft Corp. 0 0 0
+    TSLA Tesla Inc. 300 0 300
+    """)
+}
+
+test "typing narrows the list and selects the best match, and Esc starts again" {
+  var picker = Picker.start()
+  expect picker.press(down).contains("MSFT approvals")
+  screen = picker.press("inc")
+  expect screen.contains("2 matches")
+    and screen.contains("AAPL approvals")
+    and not screen.contains("MSFT")
+  expect picker.press(down).contains("TSLA approvals")
+  expect picker.press("zz").contains("0 matches")
+  expect picker.press(escape).contains("3 matches")
+}
+
+test "an approval expires on the screen, and leaves a hold uncovered" {
+  var picker = Picker.start()
+  picker.app.book.place(Hold { order: "ORD-1", ticker: "AAPL", shares: 6000 }, Clock.now())
+  before = picker.press("")
+  expect before.contains("Apple Inc. 7,000 6,000 1,000") and before.contains("ORD-1 6,000")
+  expect before.contains("Harbor Trust 2,000 2027-01-07 12:00:00 UTC 2h 00m")
 
   Clock.ms = at("12:00:00").ms()
-  expect picker.press("").contains("AAPL Apple Inc. 5,000")
+  after = picker.press("")
+  expect after.contains("Apple Inc. 5,000 6,000 0") and after.contains("1,000 not covered")
+  expect after.contains("Harbor Trust 2,000 2027-01-07 12:00:00 UTC expired")
+}
+
+test "expiries are shown in the trader's time zone" {
+  var picker = Picker.start()
+  picker.app.zone = zone.local("EST5")
+  expect picker.press("").contains("Northbank 5,000 2027-01-07 11:00:00 EST 6h 00m")
 }
