@@ -60,6 +60,8 @@ pub fn Book.holds_of(self, security: Id<Security>) -> List<Hold> {
   @hold_links.members_of(security).map(id => @holds.at(id)).sorted_by(it => it.order[..])
 }
 
+pub fn Book.all_holds(self) -> [Hold] { @holds.by_id.values }
+
 // Returns the total of the security's unexpired approvals.
 pub fn Book.approved(self, security: Id<Security>, now: Moment) -> Total {
   claim result == @unexpired_total(security, now)
@@ -171,5 +173,18 @@ pub fn Book.replace_approvals(edit self, listings: [Listing]) {
     }
 
     @approval_links.put(security, @approvals.add(listing.approval))
+  }
+}
+
+// Puts these holds, each for a different order, in place of all the earlier ones. They've been
+// granted already, so they stand whatever is approved now.
+pub fn Book.replace_holds(edit self, holds: [Hold]) {
+  @holds = NamedIdMap.new()
+  @hold_links = Groups.new()
+  for hold in holds {
+    security =
+      @securities.find_or_add_by(hold.ticker, _ => Security { ticker: hold.ticker, issuer: "" })
+    id = @holds.add(hold.order, hold) else panic("each order has one hold")
+    @hold_links.put(security, id)
   }
 }

@@ -1,5 +1,6 @@
 // Sample data for the other tests.
 import idmap { Id }
+import system { FakeDisk }
 import time
 import ./approval_file
 import ./book { Book, Security }
@@ -28,4 +29,10 @@ pub fn book_of(text: Str) -> Book {
 
 pub fn id_of(book: Book, ticker: Str) -> Id<Security> {
   book.securities.find(ticker) else panic("there's no {ticker}")
+}
+
+pub fn disk() -> FakeDisk {
+  var disk = FakeDisk.new()
+  disk.write_file("approvals.csv", approvals)
+  disk
 }

@@ -1,0 +1,83 @@
+import clock { FakeClock }
+import sim
+import system { FakeDisk, FakeLog }
+import tasks
+import ./samples { at, id_of }
+
+with Clock = FakeClock { ms: at("10:00:00").ms() },
+  Fs, Disk, FileInfo, FileControl = samples.disk(),
+  Log = FakeLog.new()
+
+fn open_desk() -> Desk { Desk.open("approvals.csv", "holds.csv") }
+
+fn Desk.usable(self, ticker: Str) -> i128 { @book.usable(id_of(@book, ticker), Clock.now()) }
+
+fn tesla(order: Str, shares: book.HeldShares) -> Hold { Hold { order, ticker: "TSLA", shares } }
+
+test "a hold and its release both last through a restart" {
+  var desk = open_desk()
+  desk.place(tesla("A", 100))
+  desk.place(tesla("B", 50))
+  expect open_desk().usable("TSLA") == 150
+  desk.release("A")
+  expect desk.usable("TSLA") == 250 and open_desk().usable("TSLA") == 250
+}
+
+test "a saved hold is kept even if its security has no approvals" {
+  Fs.write_file("holds.csv", "order,ticker,shares\nA,GONE,5\n")
+  var desk = open_desk()
+  desk.place(tesla("B", 1))
+  expect Fs.files["holds.csv"] == "order,ticker,shares\nA,GONE,5\nB,TSLA,1\n"
+  expect desk.book.uncovered(id_of(desk.book, "GONE"), Clock.now()) == 5
+}
+
+test "a picker whose screen is out of date can't take shares that another has" {
+  var first = open_desk(), second = open_desk()
+  first.place(tesla("A", 200))
+  expect second.place(tesla("B", 200)) fails Refusal.too_few_usable(100)
+  second.release("A")
+  expect first.release("A") fails Refusal.not_held
+}
+
+test "a change that can't be saved isn't made" {
+  var desk = open_desk()
+  desk.place(tesla("A", 100))
+  Fs.free_bytes = 0
+  expect desk.place(tesla("B", 100)) fails FileProblem { .. }
+  expect desk.release("A") fails FileProblem { .. }
+  expect desk.usable("TSLA") == 200
+}
+
+test "a holds file that's damaged or gone is never started afresh under a running picker" {
+  var desk = open_desk()
+  io.save("holds.csv", "shopping list")
+  expect desk.place(tesla("A", 1)) fails FileProblem { .. }
+  expect open_desk() fails FileProblem { .. }
+  expect Fs.files["holds.csv"] == "shopping list"
+
+  io.remove("holds.csv")
+  expect desk.place(tesla("A", 1)) fails FileProblem { .. }
+}
+
+fn is_granted(hold: Hold) -> Bool {
+  var desk = open_desk() catch _ { return false }
+  desk.place(hold) catch _ { return false }
+  true
+}
+
+test "of four traders who ask at once, three get the 300 shares" {
+  _ = open_desk()
+  answers = tasks.map(["A", "B", "C", "D"], order => is_granted(tesla(order, 100)))
+  expect answers.count(it => it) == 3 and open_desk().book.all_holds().size == 3
+}
+
+test "whatever fails, traders never hold too much, and no granted hold is lost" {
+  _ = open_desk()
+  orders = ["A", "B", "C", "D"]
+  answers = simulate(() => tasks.map(orders, order => is_granted(tesla(order, 100))))
+  Disk.restart(Sim.below(9))
+
+  saved = hold_file.parse(Fs.files["holds.csv"])
+  expect saved.sum(it => it.shares) <= 300
+  for i, order in orders { expect not answers[i] or saved.has(tesla(order, 100)) }
+}

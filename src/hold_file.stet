@@ -1,0 +1,36 @@
+// Reads and writes the holds file, which is CSV with a row for each pending order.
+import csv
+import error
+import ./book { HeldShares, Hold }
+
+data Row { order: Text, ticker: Text, shares: HeldShares }
+Row is csv.Csv { is_saved = true }
+
+pub fn parse(contents: [u8]) -> List<Hold> {
+  text = contents.utf8() else fail error.other("it isn't UTF-8 text")
+  var reader = csv.named_reader(text, ','), holds = List<Hold>(), orders = Set<Text>()
+
+  // Any other column would be lost at the next save.
+  if reader.names != ["order", "ticker", "shares"] {
+    fail error.other("its first line must be order,ticker,shares")
+  }
+
+  while reader.next() {
+    Row { order, ticker, shares } = reader.decode<Row>()
+    if orders.has(order) {
+      fail error.other("line {reader.line}: order {order} is there twice")
+    }
+
+    orders.add(order)
+    holds.push(Hold { order, ticker, shares })
+  }
+
+  holds
+}
+
+pub fn encode(holds: [Hold]) -> List<u8> {
+  var writer = csv.Writer.for_programs(',', line_ending: :lf)
+  writer.write_header<Row>()
+  for hold in holds { writer.write_row([hold.order, hold.ticker, "{hold.shares}"]) }
+  writer.take_text().into_bytes()
+}
