@@ -1,11 +1,22 @@
 // The state of the interface, and what the trader can do to it.
 import idmap { Id }
+import unicode
 import zone { Zone }
-import ./book { Book, Security }
+import ./book { HeldShares, Hold, Refusal, Security }
+import ./desk { Desk, FileProblem }
 import ./search { Search }
+import ./wording
+
+// A hold that's being typed. Its security is fixed, whatever happens to the list behind it.
+pub data HoldForm {
+  security: Id<Security>,
+  order: Text = "",
+  shares: Text = "",
+  problem: Text = "",
+}
 
 pub data App {
-  book: Book,
+  desk: Desk,
   zone: Zone,
   typed: Text = "",
   // The ranking of `typed`, which is kept because the screen is drawn far more often than it
@@ -14,10 +25,12 @@ pub data App {
   selected: Size = 0,
   selected_approval: Size = 0,
   selected_hold: Size = 0,
+  form: HoldForm? = none,
+  notice: Text = "",
 }
 
-pub fn App.new(take book: Book, take zone: Zone) -> App {
-  var app = App { book, zone }
+pub fn App.new(take desk: Desk, take zone: Zone) -> App {
+  var app = App { desk, zone }
   app.search()
   app
 }
@@ -26,8 +39,16 @@ pub fn App.selected_security(self) -> Id<Security>? { @matches.get(@selected) }
 
 // Ranks what has been typed, and selects the best match.
 pub fn App.search(edit self) {
-  @matches = Search.new(@typed).rank(@book)
+  @matches = Search.new(@typed).rank(@desk.book)
   (@selected, @selected_approval, @selected_hold) = (0, 0, 0)
+}
+
+// Ranks again after the book has changed. The selection follows its security, if that's still
+// there.
+fn App.rank_again(edit self) {
+  before = @selected_security()
+  @matches = Search.new(@typed).rank(@desk.book)
+  @selected = @matches.find_where(id => id == before) else 0
 }
 
 pub fn App.select(edit self, row: Size) {
@@ -35,3 +56,49 @@ pub fn App.select(edit self, row: Size) {
     (@selected, @selected_approval, @selected_hold) = (row, 0, 0)
   }
 }
+
+pub fn App.open_form(edit self) {
+  if @selected_security() is some(security) { @form = HoldForm { security } }
+}
+
+// Places the form's hold. If that's refused, the form stays open and says why.
+pub fn App.submit_form(edit self) {
+  edit form = @form else return
+  order = unicode.trim(form.order)
+  if order.is_empty() {
+    form.problem = "Type the order's ID."
+    return
+  }
+
+  shares = parse_shares(form.shares.trim()) else {
+    form.problem = "Shares must be a whole number, 1 or more."
+    return
+  }
+
+  hold = Hold { order, ticker: @desk.book.securities.at(form.security).ticker, shares }
+  @desk.place(hold) catch e {
+    form.problem = match e {
+      Refusal(refusal) => wording.refusal(refusal)
+      FileProblem(problem) => problem.message
+    }
+
+    return
+  }
+
+  @form = none
+  @notice = "Held {wording.hold(hold)}."
+  @rank_again()
+}
+
+// Commas have to be in their usual places, since 1,00 is more likely a slip than a hundred.
+fn parse_shares(text: Str) -> HeldShares? {
+  number = try text.replace(",", "").parse_digits(10)
+  if text.has(',') and text != number.with_commas() { return none }
+  HeldShares.of(number)
+}
+
+expect parse_shares("1200") == 1200 and parse_shares("1,200") == 1200
+
+expect ["", "0", "-5", "1,20", "1.5", "1k", "9223372036854775808"].all(
+  text => parse_shares(text) is none
+)

@@ -1,4 +1,4 @@
-// locate-picker APPROVALS
+// locate-picker APPROVALS HOLDS
 //
 // Shows the desk's securities and their located shares until the trader quits.
 import cli
@@ -9,16 +9,16 @@ import terminal
 import zone
 import extra/term_ui as ui
 import ./app { App }
-import ./approval_file
-import ./book { Book }
+import ./desk { Desk }
 import ./view
 
 // Finds securities, and shows how many located shares are usable.
 data Options {
   approvals: cli.File,  // the desk's approval file
+  holds: cli.File,      // where holds are kept, which is created if it's missing
 }
 
-Options is cli.Cli { approvals as "APPROVALS" }
+Options is cli.Cli { approvals as "APPROVALS", holds as "HOLDS" }
 
 // How long the program has to finish after a signal such as SIGTERM.
 const time_to_stop = 5s
@@ -37,14 +37,12 @@ fn run_on_screen(edit app: App) -> ui.Ending {
 
 fn main() -> u8 {
   options = cli.read<Options>("locate-picker") catch e { return cli.report(e) }
-  listings = approval_file.parse(io.read(options.approvals.path())) catch e {
-    return io.report(1, "locate-picker: can't load the approvals: {e}")
+  local_zone = zone.local(system.time_zone()) catch e { return io.report(1, "locate-picker: {e}") }
+  desk = Desk.open(options.approvals.path(), options.holds.path()) catch problem {
+    return io.report(1, "locate-picker: {system.unquoted_line(problem.message)}")
   }
 
-  local_zone = zone.local(system.time_zone()) catch e { return io.report(1, "locate-picker: {e}") }
-  var book = Book.new()
-  book.replace_approvals(listings)
-  var app = App.new(book, local_zone)
+  var app = App.new(desk, local_zone)
   ending = run_on_screen(edit app) catch e {
     return io.report(1, "locate-picker: can't use the terminal: {e}")
   }

@@ -1,17 +1,11 @@
 // These tests run the real main on a fake terminal. Time is simulated, so waiting takes no time.
 import sockets { FakeSignals }
-import system { FakeDisk, FakeEnv, FakeLog, FakeStdin, FakeStdout }
+import system { FakeEnv, FakeLog, FakeStdin, FakeStdout }
 import unix { FakeTerminal }
 import ./samples
 
-fn sample_disk() -> FakeDisk {
-  var disk = FakeDisk.new()
-  disk.write_file("approvals.csv", samples.approvals)
-  disk
-}
-
-with Env = FakeEnv { vars: Map(), arguments: ["approvals.csv"] },
-  Fs, Disk, FileInfo, FileControl = sample_disk(),
+with Env = FakeEnv { vars: Map(), arguments: ["approvals.csv", "holds.csv"] },
+  Fs, Disk, FileInfo, FileControl = samples.disk(),
   Log = FakeLog.new(),
   Signals = FakeSignals.new(),
   Stdin = FakeStdin { input: [], stays_open: true },

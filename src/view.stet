@@ -4,11 +4,13 @@ import extra/term_ui as ui
 import extra/tui { Run, Style }
 import ./app { App }
 import ./book { Security, Total }
+import ./dialogs
 import ./search { Search }
 import ./wording
 
 // How often the screen is worked out again, so that an approval drops out as it expires.
 const tick = 100ms
+const notice_time = 6s
 
 const muted = Style { dim: true }
 const matched = Style { color: :yellow, bold: true }
@@ -48,6 +50,7 @@ pub fn show(edit app: App) {
     })
   }
 
+  notice(edit app)
   if ui.is_pressed(:escape, help: "new search") {
     app.typed.clear()
     ui.focus("search")
@@ -55,14 +58,25 @@ pub fn show(edit app: App) {
 
   if ui.is_pressed(:char('q'), mods: :ctrl, help: "quit") { ui.quit() }
   ui.key_help()
+  dialogs.hold_form(edit app, now)
+}
+
+fn notice(edit app: App) {
+  ui.label(app.notice, style: Style { bold: true })
+
+  // The timer is named after the notice, so a new one gets its full time.
+  if not app.notice.is_empty() and ui.after(app.notice, notice_time) { app.notice.clear() }
 }
 
 fn search_panel(edit app: App, now: Moment) {
   ui.panel("Locate Picker", height: :fill, () => {
     ui.row(gap: 1, () => {
       ui.label(">", style: matched)
-      _ = ui.text_input("search", edit app.typed, placeholder: "ticker or issuer name")
+      is_entered = ui.text_input("search", edit app.typed, placeholder: "ticker or issuer name")
       if ui.has_changed("typed", app.typed) { app.search() }
+
+      // The input takes Enter, so the second test only puts that key in the help.
+      if is_entered or ui.is_pressed(:enter, help: "place a hold") { app.open_form() }
       ui.label(app.matches.size.with_noun("match", "matches"), style: muted)
       ui.label(app.zone.format("%T %Z", now))
     })
@@ -83,15 +97,15 @@ fn security_table(edit app: App, now: Moment) {
     (row, column) => {
       id = app.matches[row]
       match column {
-        0 => highlighted(app.book.securities.at(id).ticker, search)
-        1 => highlighted(app.book.securities.at(id).issuer, search)
-        2 => shares_cell(app.book.approved(id, now))
+        0 => highlighted(app.desk.book.securities.at(id).ticker, search)
+        1 => highlighted(app.desk.book.securities.at(id).issuer, search)
+        2 => shares_cell(app.desk.book.approved(id, now))
         3 => shares_cell(
-          app.book.held(id),
-          if app.book.uncovered(id, now) > 0 { alarming } else { Style {} },
+          app.desk.book.held(id),
+          if app.desk.book.uncovered(id, now) > 0 { alarming } else { Style {} },
         )
         else => {
-          usable = app.book.usable(id, now)
+          usable = app.desk.book.usable(id, now)
           shares_cell(usable, if usable > 0 { good } else { muted })
         }
       }
@@ -119,8 +133,8 @@ fn shares_cell(shares: Total, style: Style = Style {}) {
 }
 
 fn approvals_panel(edit app: App, security: Id<Security>, now: Moment) {
-  approvals = app.book.approvals_of(security)
-  ui.panel("{app.book.securities.at(security).ticker} approvals", width: :percent(68), () => {
+  approvals = app.desk.book.approvals_of(security)
+  ui.panel("{app.desk.book.securities.at(security).ticker} approvals", width: :percent(68), () => {
     if approvals.is_empty() { return ui.label("None in the approval file", style: muted) }
 
     app.selected_approval = ui.table_list(
@@ -145,7 +159,7 @@ fn approvals_panel(edit app: App, security: Id<Security>, now: Moment) {
 }
 
 fn holds_panel(edit app: App, security: Id<Security>, now: Moment) {
-  holds = app.book.holds_of(security)
+  holds = app.desk.book.holds_of(security)
   ui.panel("Holds", width: :fill, () => {
     if holds.is_empty() { return ui.label("No pending orders", style: muted) }
 
@@ -159,7 +173,7 @@ fn holds_panel(edit app: App, security: Id<Security>, now: Moment) {
         if column == 0 { ui.label(hold.order) } else { shares_cell(hold.shares) }
       },
     )
-    uncovered = app.book.uncovered(security, now)
+    uncovered = app.desk.book.uncovered(security, now)
     if uncovered > 0 {
       ui.label("{wording.shares(uncovered)} not covered", style: alarming)
     }

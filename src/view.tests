@@ -1,16 +1,19 @@
 // A Session runs the view with no terminal.
 import clock { FakeClock }
+import system { FakeLog }
 import zone { Zone }
-import ./book { Hold }
+import ./desk { Desk }
 import ./samples { at }
 
-with Clock = FakeClock { ms: at("10:00:00").ms(), frozen: true }
+with Clock = FakeClock { ms: at("10:00:00").ms(), frozen: true },
+  Fs, Disk, FileInfo, FileControl = samples.disk(),
+  Log = FakeLog.new()
 
 type Picker { app: App, session: ui.Session }
 
 fn Picker.start() -> Picker {
   Picker {
-    app: App.new(samples.book_of(samples.approvals), Zone.new_utc()),
+    app: App.new(Desk.open("approvals.csv", "holds.csv"), Zone.new_utc()),
     session: ui.Session.new((80, 24)),
   }
 }
@@ -50,8 +53,7 @@ test "typing narrows the list and selects the best match, and Esc starts again" 
 
 test "an approval expires on the screen, and leaves a hold uncovered" {
   var picker = Picker.start()
-  picker.app.book.place(Hold { order: "ORD-1", ticker: "AAPL", shares: 6000 }, Clock.now())
-  before = picker.press("")
+  before = picker.press("\rORD-1\r6000\r")
   expect before.contains("Apple Inc. 7,000 6,000 1,000") and before.contains("ORD-1 6,000")
   expect before.contains("Harbor Trust 2,000 2027-01-07 12:00:00 UTC 2h 00m")
 
@@ -65,4 +67,36 @@ test "expiries are shown in the trader's time zone" {
   var picker = Picker.start()
   picker.app.zone = zone.local("EST5")
   expect picker.press("").contains("Northbank 5,000 2027-01-07 11:00:00 EST 6h 00m")
+}
+
+test "a hold goes on the security that was typed, and is saved" {
+  var picker = Picker.start()
+  screen = picker.press("tesla\r ORD-1 \r120\r")
+  expect screen.contains("Held 120 TSLA for order ORD-1.")
+    and screen.contains("Tesla Inc. 300 120 180")
+  expect Fs.files["holds.csv"] == "order,ticker,shares\nORD-1,TSLA,120\n"
+}
+
+test "a refused hold says why, and can be corrected" {
+  var picker = Picker.start()
+  expect picker.press("tsla\r\r\r").contains("Type the order's ID.")
+  expect picker.press("\tA\r\r").contains("Shares must be a whole number")
+  expect picker.press("301\r").contains("Not enough shares: 300 usable.")
+  expect picker.press("\x7f\r").contains("Held 30 TSLA")
+  expect picker.press("\rA\r1\r").contains("There's already a hold of 30 TSLA for order A.")
+}
+
+test "an approval that expires while the form is open doesn't count" {
+  var picker = Picker.start()
+  expect picker.press("\rA\r7000").contains("Usable 7,000")
+  Clock.ms = at("12:00:00").ms()
+  expect picker.press("\r").contains("Not enough shares: 5,000 usable.")
+}
+
+test "Esc drops the form, and Enter does nothing if nothing matches" {
+  var picker = Picker.start()
+  _ = picker.press("\rA\r10")
+  expect not picker.press(escape).contains("Hold AAPL")
+  expect picker.press("zzz\r").contains("0 matches") and picker.app.form is none
+  expect picker.app.desk.book.all_holds().is_empty()
 }

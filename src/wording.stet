@@ -1,7 +1,17 @@
-// How numbers and times are written on the screen.
-import ./book { Total }
+// How numbers, times and refusals are written on the screen.
+import ./book { Hold, Refusal, Total }
 
 pub fn shares(count: Total) -> Text { "{count}".with_commas() }
+
+pub fn hold(held: Hold) -> Text { "{shares(held.shares)} {held.ticker} for order {held.order}" }
+
+pub fn refusal(reason: Refusal) -> Text {
+  match reason {
+    :already_held(held) => "There's already a hold of {hold(held)}."
+    :too_few_usable(usable) => "Not enough shares: {shares(usable)} usable."
+    :not_held => "That order has no hold any more."
+  }
+}
 
 // This rounds down, so that it never promises time that isn't there.
 pub fn time_left(left: Duration) -> Text {

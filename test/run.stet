@@ -30,10 +30,13 @@ fn main() {
     "approvals.csv",
     "ticker,issuer,lender,shares,expires\nAAPL,Apple,Elm,5000,9999-01-01T00:00:00Z",
   )
-  :started(child) = exec.start("{program} approvals.csv", options) else panic("it didn't start")
+  :started(child) =
+    exec.start("{program} approvals.csv holds.csv", options) else panic("it didn't start")
   terminal = Exec.stream(child, :input) else panic("it has no terminal")
   var screen = tui.Pane.new(80, 24, 0)
   wait_for(terminal, edit screen, "5,000")
+  terminal.add("app\rORD-1\r1200\r".bytes)
+  wait_for(terminal, edit screen, "3,800")
   terminal.add("\x11".bytes)
 
   // Read to the end, since it can't end while the terminal's buffer is full.
