@@ -26,6 +26,8 @@ pub data App {
   selected_approval: Size = 0,
   selected_hold: Size = 0,
   form: HoldForm? = none,
+  // The hold that the trader is being asked about.
+  releasing: Hold? = none,
   notice: Text = "",
 }
 
@@ -87,6 +89,21 @@ pub fn App.submit_form(edit self) {
 
   @form = none
   @notice = "Held {wording.hold(hold)}."
+  @rank_again()
+}
+
+pub fn App.confirm_release(edit self) {
+  asked = @releasing.take() else return
+  @desk.release(asked) catch e {
+    @notice = match e {
+      Refusal(refusal) => wording.refusal(refusal)
+      FileProblem(problem) => problem.message
+    }
+
+    return
+  }
+
+  @notice = "Released {wording.hold(asked)}."
   @rank_again()
 }
 

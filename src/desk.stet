@@ -48,8 +48,12 @@ pub fn Desk.place(edit self, hold: Hold) {
   @change_holds((edit book, now) => book.place(hold, now))
 }
 
-pub fn Desk.release(edit self, order: Str) {
-  @change_holds((edit book, _) => { _ = book.release(order) })
+// Releases the hold that the trader was shown, and not one that another picker has put in its
+// place.
+pub fn Desk.release(edit self, hold: Hold) {
+  @change_holds((edit book, _) => {
+    if book.release(hold.order) != hold { fail Refusal.not_held }
+  })
 }
 
 // Other pickers wait from the read to the save, so two can't be granted the same shares. The time

@@ -19,7 +19,7 @@ test "a hold and its release both last through a restart" {
   desk.place(tesla("A", 100))
   desk.place(tesla("B", 50))
   expect open_desk().usable("TSLA") == 150
-  desk.release("A")
+  desk.release(tesla("A", 100))
   expect desk.usable("TSLA") == 250 and open_desk().usable("TSLA") == 250
 }
 
@@ -35,8 +35,17 @@ test "a picker whose screen is out of date can't take shares that another has" {
   var first = open_desk(), second = open_desk()
   first.place(tesla("A", 200))
   expect second.place(tesla("B", 200)) fails Refusal.too_few_usable(100)
-  second.release("A")
-  expect first.release("A") fails Refusal.not_held
+  second.release(tesla("A", 200))
+  expect first.release(tesla("A", 200)) fails Refusal.not_held
+}
+
+test "a hold that has been placed again isn't released in the old one's name" {
+  var first = open_desk(), second = open_desk()
+  first.place(tesla("A", 200))
+  second.release(tesla("A", 200))
+  second.place(tesla("A", 250))
+  expect first.release(tesla("A", 200)) fails Refusal.not_held
+  expect open_desk().usable("TSLA") == 50
 }
 
 test "a change that can't be saved isn't made" {
@@ -44,7 +53,7 @@ test "a change that can't be saved isn't made" {
   desk.place(tesla("A", 100))
   Fs.free_bytes = 0
   expect desk.place(tesla("B", 100)) fails FileProblem { .. }
-  expect desk.release("A") fails FileProblem { .. }
+  expect desk.release(tesla("A", 100)) fails FileProblem { .. }
   expect desk.usable("TSLA") == 200
 }
 

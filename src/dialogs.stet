@@ -34,3 +34,18 @@ fn field(name: Str, edit value: Text) -> Bool {
 
   is_entered
 }
+
+// A released hold may not be had again, so this asks first.
+pub fn release_question(edit app: App) {
+  hold = app.releasing else return
+  ui.dialog("release", "Order filled or canceled?", width: :fixed(60), () => {
+    ui.text("Release {wording.hold(hold)}?")
+    ui.separator()
+    if ui.is_pressed(:char('y'), help: "release") or ui.is_pressed(:char('Y')) {
+      app.confirm_release()
+    }
+
+    if ui.is_pressed(:escape, help: "keep") or ui.is_pressed(:char('n')) { app.releasing = none }
+    ui.key_help()
+  })
+}

@@ -59,13 +59,21 @@ pub fn show(edit app: App) {
   if ui.is_pressed(:char('q'), mods: :ctrl, help: "quit") { ui.quit() }
   ui.key_help()
   dialogs.hold_form(edit app, now)
+  dialogs.release_question(edit app)
 }
 
 fn notice(edit app: App) {
-  ui.label(app.notice, style: Style { bold: true })
+  if app.notice.is_empty() {
+    return ui.label(
+      "Up and Down select. Tab goes to the approvals, and then to the holds.",
+      style: muted,
+    )
+  }
+
+  ui.text(app.notice, style: Style { bold: true })
 
   // The timer is named after the notice, so a new one gets its full time.
-  if not app.notice.is_empty() and ui.after(app.notice, notice_time) { app.notice.clear() }
+  if ui.after(app.notice, notice_time) { app.notice.clear() }
 }
 
 fn search_panel(edit app: App, now: Moment) {
@@ -173,6 +181,8 @@ fn holds_panel(edit app: App, security: Id<Security>, now: Moment) {
         if column == 0 { ui.label(hold.order) } else { shares_cell(hold.shares) }
       },
     )
+    if ui.is_pressed(:enter, help: "release") { app.releasing = holds[app.selected_hold] }
+
     uncovered = app.desk.book.uncovered(security, now)
     if uncovered > 0 {
       ui.label("{wording.shares(uncovered)} not covered", style: alarming)

@@ -3,6 +3,7 @@ import clock { FakeClock }
 import system { FakeLog }
 import zone { Zone }
 import ./desk { Desk }
+import ./hold_file
 import ./samples { at }
 
 with Clock = FakeClock { ms: at("10:00:00").ms(), frozen: true },
@@ -99,4 +100,48 @@ test "Esc drops the form, and Enter does nothing if nothing matches" {
   expect not picker.press(escape).contains("Hold AAPL")
   expect picker.press("zzz\r").contains("0 matches") and picker.app.form is none
   expect picker.app.desk.book.all_holds().is_empty()
+}
+
+test "a release asks first, and restores the selected order's shares" {
+  var picker = Picker.start()
+  expect picker.press("\rA\r1000\r\rB\r500\r").contains("Apple Inc. 7,000 1,500 5,500")
+  expect picker.press("\t\t{down}\r").contains("Release 500 AAPL for order B?")
+  expect picker.press(escape).contains("Apple Inc. 7,000 1,500 5,500")
+
+  screen = picker.press("\ry")
+  expect screen.contains("Released 500 AAPL") and screen.contains("Apple Inc. 7,000 1,000 6,000")
+  expect picker.press("\ry").contains("No pending orders")
+  expect Fs.files["holds.csv"] == "order,ticker,shares\n"
+}
+
+test "a release that can't be saved says so, and keeps the hold" {
+  var picker = Picker.start()
+  _ = picker.press("\rA\r1000\r")
+  Fs.free_bytes = 0
+  screen = picker.press("\t\t\ry")
+  expect screen.contains("Can't save the holds") and screen.contains("Apple Inc. 7,000 1,000 6,000")
+}
+
+type Action = letter | digit | enter | tab | down | escape | yes | place
+
+table keys_for(action: Action) -> Str {
+  :letter => "a"
+  :digit  => "3"
+  :enter  => "\r"
+  :tab    => "\t"
+  :down   => down
+  :escape => escape
+  :yes    => "y"
+  :place  => "\ra\r300\r"
+}
+
+test "whatever is typed, on any screen, the file has the holds that are shown" (
+  actions: List<Action>,
+  columns: u8,
+  rows: u8,
+) {
+  var picker = Picker.start()
+  picker.session.resize((Int(columns) % 100 + 1, Int(rows) % 30 + 1))
+  for action in actions.first_items(30) { _ = picker.press(keys_for(action)) }
+  expect hold_file.parse(Fs.files["holds.csv"]) == picker.app.desk.book.all_holds()
 }

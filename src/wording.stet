@@ -9,7 +9,7 @@ pub fn refusal(reason: Refusal) -> Text {
   match reason {
     :already_held(held) => "There's already a hold of {hold(held)}."
     :too_few_usable(usable) => "Not enough shares: {shares(usable)} usable."
-    :not_held => "That order has no hold any more."
+    :not_held => "That hold has already been released."
   }
 }
 
