@@ -22,6 +22,7 @@ pub data App {
   // The ranking of `typed`, which is kept because the screen is drawn far more often than it
   // changes.
   matches: List<Id<Security>> = [],
+  ranked_revision: Int = 0,
   selected: Size = 0,
   selected_approval: Size = 0,
   selected_hold: Size = 0,
@@ -39,18 +40,30 @@ pub fn App.new(take desk: Desk, take zone: Zone) -> App {
 
 pub fn App.selected_security(self) -> Id<Security>? { @matches.get(@selected) }
 
+fn App.rank(edit self) {
+  @matches = Search.new(@typed).rank(@desk.book)
+  @ranked_revision = @desk.revision
+}
+
 // Ranks what has been typed, and selects the best match.
 pub fn App.search(edit self) {
-  @matches = Search.new(@typed).rank(@desk.book)
+  @rank()
   (@selected, @selected_approval, @selected_hold) = (0, 0, 0)
 }
 
-// Ranks again after the book has changed. The selection follows its security, if that's still
-// there.
-fn App.rank_again(edit self) {
+// Catches up with the files. The selection follows its security, if that's still listed.
+pub fn App.refresh(edit self) {
+  @desk.refresh()
+  if @ranked_revision == @desk.revision { return }
+
   before = @selected_security()
-  @matches = Search.new(@typed).rank(@desk.book)
+  @rank()
   @selected = @matches.find_where(id => id == before) else 0
+}
+
+pub fn App.reload(edit self) {
+  @refresh()
+  @notice = if @desk.problem() is none { "Approvals and holds are up to date." } else { "" }
 }
 
 pub fn App.select(edit self, row: Size) {
@@ -84,12 +97,12 @@ pub fn App.submit_form(edit self) {
       FileProblem(problem) => problem.message
     }
 
-    return
+    return @refresh()
   }
 
   @form = none
   @notice = "Held {wording.hold(hold)}."
-  @rank_again()
+  @refresh()
 }
 
 pub fn App.confirm_release(edit self) {
@@ -100,11 +113,11 @@ pub fn App.confirm_release(edit self) {
       FileProblem(problem) => problem.message
     }
 
-    return
+    return @refresh()
   }
 
   @notice = "Released {wording.hold(asked)}."
-  @rank_again()
+  @refresh()
 }
 
 // Commas have to be in their usual places, since 1,00 is more likely a slip than a hundred.

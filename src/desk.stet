@@ -12,39 +12,80 @@ const max_wait = 3s
 // Says which file couldn't be used, and why.
 pub data FileProblem { message: Text }
 
-pub type Desk { pub readonly book: Book = Book.new(), approvals_path: Path, holds_path: Path }
+// A file that others change. `seen` is what it held when it was last read.
+type Source { path: Path, seen: List<u8>? = none, problem: Text? = none }
+
+// Passes the file to `load` if it has changed, and returns true if that succeeded. This compares
+// the contents, since a file's size and time can stay the same through an edit.
+fn Source.follow<E: Shown>(edit self, load: fn([u8]) fails E) -> Bool {
+  contents = io.read(@path) catch e {
+    (@seen, @problem) = (none, "{e}")
+    return false
+  }
+
+  if @seen is some(seen) and seen == contents { return false }
+
+  @problem = none
+  load(contents) catch e { @problem = "{e}" }
+  @seen = contents
+  @problem is none
+}
+
+pub type Desk {
+  pub readonly book: Book = Book.new(),
+  // Goes up whenever the book changes.
+  pub readonly revision: Int = 0,
+  pub readonly approvals_loaded: Moment = Moment.epoch(),
+  approvals: Source,
+  holds: Source,
+}
 
 // Loads both files, and creates the holds file if it's missing.
 pub fn Desk.open(take approvals_path: Path, take holds_path: Path) -> Desk {
-  var desk = Desk { approvals_path, holds_path }
-  desk.load_approvals()
-  io.update(desk.holds_path, wait: max_wait, contents => {
+  var desk = Desk { approvals: Source { path: approvals_path }, holds: Source { path: holds_path } }
+  desk.follow_approvals()
+  if desk.problem() is some(message) { fail FileProblem { message } }
+
+  io.update(desk.holds.path, wait: max_wait, contents => {
     if contents is some(saved) { copy saved } else { hold_file.encode([]) }
   }) catch e {
     fail FileProblem { message: "Can't open the holds: {e}" }
   }
 
-  desk.load_holds()
+  desk.follow_holds()
+  if desk.problem() is some(message) { fail FileProblem { message } }
   desk
 }
 
-fn Desk.load_approvals(edit self) {
-  listings = approval_file.parse(io.read(@approvals_path)) catch e {
-    fail FileProblem { message: "Can't load the approvals: {e}" }
-  }
-
-  @book.replace_approvals(listings)
+// Loads whichever files have changed. If one can't be used, the book keeps what it last held.
+pub fn Desk.refresh(edit self) {
+  @follow_approvals()
+  @follow_holds()
 }
 
-fn Desk.load_holds(edit self) {
-  holds = hold_file.parse(io.read(@holds_path)) catch e {
-    fail FileProblem { message: "Can't load the holds: {e}" }
-  }
-
-  @book.replace_holds(holds)
+// Says why the book may be out of date, if it may.
+pub fn Desk.problem(self) -> Text? {
+  if @approvals.problem is some(reason) { return "Can't load the approvals: {reason}" }
+  "Can't load the holds: {try @holds.problem}"
 }
 
+fn Desk.follow_approvals(edit self) {
+  edit book = @book
+  if @approvals.follow(contents => book.replace_approvals(approval_file.parse(contents))) {
+    @revision += 1
+    @approvals_loaded = Clock.now()
+  }
+}
+
+fn Desk.follow_holds(edit self) {
+  edit book = @book
+  if @holds.follow(contents => book.replace_holds(hold_file.parse(contents))) { @revision += 1 }
+}
+
+// Nothing is granted while a file can't be read, since it may have withdrawn an approval.
 pub fn Desk.place(edit self, hold: Hold) {
+  @refresh()
+  if @problem() is some(message) { fail FileProblem { message } }
   @change_holds((edit book, now) => book.place(hold, now))
 }
 
@@ -60,7 +101,7 @@ pub fn Desk.release(edit self, hold: Hold) {
 // is read after that wait, and the book changes only once the save has succeeded.
 fn Desk.change_holds(edit self, change: fn(edit Book, Moment) fails Refusal) {
   var draft = @book
-  io.update(@holds_path, wait: max_wait, contents => {
+  io.update(@holds.path, wait: max_wait, contents => {
     // Starting afresh here would free the shares of every pending order.
     saved = contents else fail error.other("the file has gone")
     draft.replace_holds(hold_file.parse(saved))
@@ -72,4 +113,9 @@ fn Desk.change_holds(edit self, change: fn(edit Book, Moment) fails Refusal) {
   }
 
   @book = draft
+  @revision += 1
+
+  // Another picker could put the file back as it was last seen, which has to count as a change.
+  @holds.seen = hold_file.encode(@book.all_holds())
+  @holds.problem = none
 }

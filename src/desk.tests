@@ -2,7 +2,7 @@ import clock { FakeClock }
 import sim
 import system { FakeDisk, FakeLog }
 import tasks
-import ./samples { at, id_of }
+import ./samples { at, header, id_of }
 
 with Clock = FakeClock { ms: at("10:00:00").ms() },
   Fs, Disk, FileInfo, FileControl = samples.disk(),
@@ -66,6 +66,51 @@ test "a holds file that's damaged or gone is never started afresh under a runnin
 
   io.remove("holds.csv")
   expect desk.place(tesla("A", 1)) fails FileProblem { .. }
+  expect desk.release(tesla("A", 1)) fails FileProblem { .. }
+  expect not io.exists("holds.csv")
+}
+
+fn approve_tesla(shares: Str) {
+  io.save("approvals.csv", "{header}TSLA,Tesla,Elm,{shares},2027-01-07T16:00:00Z\n")
+}
+
+test "a reload changes the approvals and keeps the holds, even if they're no longer covered" {
+  var desk = open_desk()
+  desk.place(tesla("A", 200))
+  for (approved, usable) in [("150", 0), ("950", 750)] {
+    approve_tesla(approved)
+    desk.refresh()
+    expect desk.usable("TSLA") == usable and desk.book.all_holds() == [tesla("A", 200)]
+  }
+}
+
+test "a hold is judged by the file as it is now, with no need to reload" {
+  var desk = open_desk()
+  approve_tesla("10")
+  expect desk.place(tesla("A", 11)) fails Refusal.too_few_usable(10)
+}
+
+test "while the approval file is bad or gone, holds can be released but not placed" {
+  var desk = open_desk()
+  desk.place(tesla("A", 100))
+  if each(true, false) { approve_tesla("lots") } else { io.remove("approvals.csv") }
+
+  expect desk.place(tesla("B", 1)) fails FileProblem { .. }
+  desk.release(tesla("A", 100))
+  desk.refresh()
+  expect desk.problem() is not none and desk.usable("TSLA") == 300
+
+  io.save("approvals.csv", samples.approvals)
+  desk.place(tesla("B", 1))
+  expect desk.problem() is none
+}
+
+test "another picker's release is seen, though it puts the file back as it was" {
+  var first = open_desk(), second = open_desk()
+  first.place(tesla("A", 100))
+  second.release(tesla("A", 100))
+  first.refresh()
+  expect first.usable("TSLA") == 300
 }
 
 fn is_granted(hold: Hold) -> Bool {

@@ -10,6 +10,7 @@ import ./wording
 
 // How often the screen is worked out again, so that an approval drops out as it expires.
 const tick = 100ms
+const refresh_interval = 1s
 const notice_time = 6s
 
 const muted = Style { dim: true }
@@ -42,6 +43,8 @@ const hold_columns = [
 pub fn show(edit app: App) {
   now = Clock.now()
   _ = ui.every("clock", tick)
+  if ui.every("refresh", refresh_interval) { app.refresh() }
+
   search_panel(edit app, now)
   if app.selected_security() is some(security) {
     ui.row(height: :percent(38), () => {
@@ -50,22 +53,28 @@ pub fn show(edit app: App) {
     })
   }
 
-  notice(edit app)
+  status(edit app)
   if ui.is_pressed(:escape, help: "new search") {
     app.typed.clear()
     ui.focus("search")
   }
 
+  if ui.is_pressed(:char('r'), mods: :ctrl, help: "reload") { app.reload() }
   if ui.is_pressed(:char('q'), mods: :ctrl, help: "quit") { ui.quit() }
   ui.key_help()
   dialogs.hold_form(edit app, now)
   dialogs.release_question(edit app)
 }
 
-fn notice(edit app: App) {
+fn status(edit app: App) {
+  if app.desk.problem() is some(problem) {
+    ui.text("Figures may be out of date, and new holds are refused. {problem}", style: alarming)
+  }
+
   if app.notice.is_empty() {
+    loaded = app.zone.format("%T", app.desk.approvals_loaded)
     return ui.label(
-      "Up and Down select. Tab goes to the approvals, and then to the holds.",
+      "Approvals loaded at {loaded}. Up and Down select, and Tab moves between panels.",
       style: muted,
     )
   }

@@ -122,6 +122,37 @@ test "a release that can't be saved says so, and keeps the hold" {
   expect screen.contains("Can't save the holds") and screen.contains("Apple Inc. 7,000 1,000 6,000")
 }
 
+test "a changed file is loaded by itself, and the selection stays on its security" {
+  var picker = Picker.start()
+  expect picker.press(down).contains("MSFT approvals")
+  Fs.write_file("approvals.csv", "{samples.approvals}AMD,AMD Inc.,Elm,40,2027-01-08T00:00:00Z\n")
+  picker.session.advance(1s)
+  screen = picker.press("")
+  expect screen.contains("AMD AMD Inc. 40 0 40") and screen.contains("MSFT approvals")
+}
+
+test "a form stays on its security when a reload removes that from the list" {
+  var picker = Picker.start()
+  _ = picker.press("\rA\r10")
+  Fs.write_file("approvals.csv", samples.approvals.replace("AAPL", "AMD"))
+  picker.session.advance(1s)
+  expect picker.press("").contains("Usable 0")
+  screen = picker.press("\r")
+  expect screen.contains("Hold AAPL") and screen.contains("Not enough shares: 0 usable.")
+}
+
+test "Ctrl-R reloads at once, and a warning stays until a bad file is mended" {
+  var picker = Picker.start()
+  Fs.write_file("approvals.csv", samples.approvals.replace(",300,", ",lots,"))
+  expect picker.press("\x12").contains("Can't load the approvals")
+  picker.session.advance(1m)
+  screen = picker.press("")
+  expect screen.contains("line 2") and screen.contains("Tesla Inc. 300 0 300")
+
+  Fs.write_file("approvals.csv", samples.approvals)
+  expect not picker.press("\x12").contains("Can't load")
+}
+
 type Action = letter | digit | enter | tab | down | escape | yes | place
 
 table keys_for(action: Action) -> Str {
