@@ -72,11 +72,13 @@ fn status(edit app: App) {
   }
 
   if app.notice.is_empty() {
-    loaded = app.zone.format("%T", app.desk.approvals_loaded)
-    return ui.label(
-      "Approvals loaded at {loaded}. Up and Down select, and Tab moves between panels.",
-      style: muted,
-    )
+    hint = if ui.has_focus("search") {
+      "Up and Down select. Enter places a hold. To release one, Tab to it."
+    } else {
+      "Up and Down select. Tab goes to the next panel."
+    }
+
+    return ui.label(hint, style: muted)
   }
 
   ui.text(app.notice, style: Style { bold: true })
@@ -89,11 +91,11 @@ fn search_panel(edit app: App, now: Moment) {
   ui.panel("Locate Picker", height: :fill, () => {
     ui.row(gap: 1, () => {
       ui.label(">", style: matched)
-      is_entered = ui.text_input("search", edit app.typed, placeholder: "ticker or issuer name")
-      if ui.has_changed("typed", app.typed) { app.search() }
+      if ui.text_input("search", edit app.typed, placeholder: "ticker or issuer name") {
+        app.open_form()
+      }
 
-      // The input takes Enter, so the second test only puts that key in the help.
-      if is_entered or ui.is_pressed(:enter, help: "place a hold") { app.open_form() }
+      if ui.has_changed("typed", app.typed) { app.search() }
       ui.label(app.matches.size.with_noun("match", "matches"), style: muted)
       ui.label(app.zone.format("%T %Z", now))
     })
@@ -151,7 +153,9 @@ fn shares_cell(shares: Total, style: Style = Style {}) {
 
 fn approvals_panel(edit app: App, security: Id<Security>, now: Moment) {
   approvals = app.desk.book.approvals_of(security)
-  ui.panel("{app.desk.book.securities.at(security).ticker} approvals", width: :percent(68), () => {
+  ticker = app.desk.book.securities.at(security).ticker
+  loaded = app.zone.format("%T", app.desk.approvals_loaded)
+  ui.panel("{ticker} approvals, loaded at {loaded}", width: :percent(68), () => {
     if approvals.is_empty() { return ui.label("None in the approval file", style: muted) }
 
     app.selected_approval = ui.table_list(

@@ -64,6 +64,14 @@ test "an approval expires on the screen, and leaves a hold uncovered" {
   expect after.contains("Harbor Trust 2,000 2027-01-07 12:00:00 UTC expired")
 }
 
+test "the screen says when the approvals were loaded, and how to place a hold" {
+  var picker = Picker.start()
+  screen = picker.press("")
+  expect screen.contains("AAPL approvals, loaded at 10:00:00")
+    and screen.contains("Enter places a hold")
+  expect not picker.press("\t").contains("Enter places a hold")
+}
+
 test "expiries are shown in the trader's time zone" {
   var picker = Picker.start()
   picker.app.zone = zone.local("EST5")
