@@ -42,3 +42,22 @@ test "it won't start on a bad approval file" {
   Fs.write_file("approvals.csv", "shopping list")
   expect main() == 1 and Log.lines.any(line => line.contains("no column named ticker"))
 }
+
+test "a hold is still there after SIGTERM and a restart, and can be released" {
+  run_as_written()
+  Fs.write_file("approvals.csv", "{samples.header}F,Ford,Elm,900,2099-01-01T00:00:00Z\n")
+  Stdin.after(1s, "ford\rORD-1\r250\r")
+  Signals.after(2s, :term)
+  _ = main()
+  expect Fs.files["holds.csv"] == "order,ticker,shares\nORD-1,F,250\n"
+
+  Stdin.after(1s, "\t\t\ry")
+  Stdin.after(2s, "\x11")
+  expect main() == 0 and Fs.files["holds.csv"] == "order,ticker,shares\n"
+}
+
+test "it won't use the approval file for holds" {
+  run_as_written()
+  Env.arguments = ["approvals.csv", "approvals.csv"]
+  expect main() == 1 and Fs.files["approvals.csv"] == samples.approvals
+}

@@ -1,6 +1,7 @@
 // Types into the built program, PROGRAM, on a terminal of its own, and checks what it draws.
 //
-// Keep this to starting, a key or two and quitting. Test whole screens with a ui.Session.
+// The files are about the size of the US market. Scripts get a development build, which checks a
+// whole IdMap at each addition, so much larger ones have to be timed on an optimized build.
 import exec
 import io
 import net
@@ -10,10 +11,34 @@ import extra/tui
 
 // Plays the program's output on `screen`, which is a terminal emulator, until that shows `text`.
 fn wait_for(terminal: net.Conn, edit screen: tui.Pane, text: Str) {
+  deadline = Clock.monotonic() + 60s  // The program's clock keeps drawing, so output never stops.
   while not screen.frame(0).text().contains(text) {
-    output = tasks.limit_waits(10s, () => terminal.next()) catch _ { none }
+    left = deadline - Clock.monotonic()
+    output = if left > 0s {
+      tasks.limit_waits(left, () => terminal.next()) catch _ { none }
+    } else {
+      none
+    }
+
     _ = screen.push(output else panic("it didn't show {text}, but {screen.frame(0).text()}"))
   }
+}
+
+fn write_approvals(shares: Int) {
+  var text = "ticker,issuer,lender,shares,expires\n"
+  for i in 0..10_000 {
+    for lender in ["Elm Custody", "Harbor Trust", "Northbank"] {
+      text.add("T{i},The Number {i} Trading Company,{lender},{shares},9999-01-01T00:00:00Z\n")
+    }
+  }
+
+  io.save("approvals.csv", text)
+}
+
+fn write_holds() {
+  var text = "order,ticker,shares\n"
+  for i in 0..2000 { text.add("OLD-{i},T{i},10\n") }
+  io.save("holds.csv", text)
 }
 
 fn main() {
@@ -26,17 +51,21 @@ fn main() {
     input_permit: exec.any_input(),
   }
 
-  io.save(
-    "approvals.csv",
-    "ticker,issuer,lender,shares,expires\nAAPL,Apple,Elm,5000,9999-01-01T00:00:00Z",
-  )
+  write_approvals(1000)
+  write_holds()
   :started(child) =
     exec.start("{program} approvals.csv holds.csv", options) else panic("it didn't start")
   terminal = Exec.stream(child, :input) else panic("it has no terminal")
   var screen = tui.Pane.new(80, 24, 0)
-  wait_for(terminal, edit screen, "5,000")
-  terminal.add("app\rORD-1\r1200\r".bytes)
-  wait_for(terminal, edit screen, "3,800")
+  wait_for(terminal, edit screen, "10,000 matches")
+  terminal.add("t9999\rORD-1\r1200\r".bytes)
+  wait_for(terminal, edit screen, "1,800")
+  if not io.read_text("holds.csv").ends_with("ORD-1,T9999,1200\n") { panic("it wasn't saved") }
+
+  write_approvals(300)
+  wait_for(terminal, edit screen, "300 not covered")
+  terminal.add("\t\t\ry".bytes)
+  wait_for(terminal, edit screen, "Released 1,200 T9999")
   terminal.add("\x11".bytes)
 
   // Read to the end, since it can't end while the terminal's buffer is full.
