@@ -9,11 +9,35 @@
   the shares become usable again. If a fill consumes them, the desk has to lower the approval.
 - **Do holds outlive the picker?** The spec doesn't say. Forgetting them would free shares that
   pending orders still need, so they're kept in a file, which the desk's pickers can share.
+- **Should trading go on while the approval file is bad or missing?** It may have withdrawn an
+  approval, so new holds are refused until it's mended. The last good figures stay on the screen
+  with a warning, and releases still work.
+- **Are two identical rows one approval or two?** Rows have no ID, so both count.
 
 ## Rules that must always hold
 1. An approval never counts once its expiry is at or before the current time.
 2. Usable shares are never negative, and never more than the unexpired approvals.
 3. I'm never granted a hold for more shares than are usable when I place it.
-4. Releasing an order gives back exactly the shares that it held, and touches no other order.
+4. Releasing an order gives back exactly the shares that it held, and touches no other order. (See
+   the first question for a hold that's no longer covered.)
 5. A hold lasts until someone releases it, through reloads, expiries and restarts.
 6. Securities that match equally well are listed in ticker order.
+
+## Other rules
+- A hold is against a security's total, and not one lender. Held shares beyond the unexpired
+  approvals are shown as "not covered".
+- An order has one hold across all securities. It's released whole, by any trader.
+- Tickers and order IDs are trimmed, and their case matters, since TpC and TPC are different
+  securities. Ticker order is by character code.
+- A search ignores case and accents, and its words all have to match the ticker or all match the
+  name. The better of the two scores counts, and a whole ticker beats every other match.
+- If a ticker's rows spell its issuer differently, the first is used.
+- A security that has left the approval file is listed for as long as it has a hold. After a restart
+  it has no issuer's name.
+- One bad row or blank cell refuses the whole approval file. An approval may be for 0 shares, but a
+  hold is for at least 1.
+- A bad file at the start ends the program with exit code 1.
+- A hold or a release counts only once it's saved. Both are refused while the holds file is damaged
+  or has gone, or if another picker keeps it busy for 3 seconds.
+- Time is the computer's clock, so setting that back revives an expired approval. The screen catches
+  up with an expiry within a tenth of a second, and a hold is judged at the instant that it's placed.
