@@ -47,7 +47,6 @@ proof fn order_is_ignored(a: [Id<Hold>], b: [Id<Hold>], f: fn(Id<Hold>) -> Int) 
   claim a.sum(f) == b.sum(f)
 
   if a.last() is some(last) and b.find(last) is some(at) {
-    sum_without(b, at, f)
     order_is_ignored(a[..a.size - 1], b.without(at), f)
   }
 }
@@ -67,7 +66,6 @@ proof fn one_more_hold(more: Book, fewer: Book, added: Id<Hold>, security: Id<Se
 
   before = fewer.hold_links.members_of(security)
   after = more.hold_links.members_of(security)
-  sum_same(before, id => more.shares_of(id), id => fewer.shares_of(id))
   if more.hold_links.owner_of(added) == security {
     order_is_ignored(after, before + [added], id => more.shares_of(id))
   } else {
