@@ -135,3 +135,39 @@ test "whatever fails, traders never hold too much, and no granted hold is lost" 
   expect saved.sum(it => it.shares) <= 300
   for i, order in orders { expect not answers[i] or saved.has(tesla(order, 100)) }
 }
+
+// Keeps the holds file busy, as another picker does while it saves to a slow disk.
+fn take_a_turn(time: Duration) {
+  io.update("holds.csv", contents => {
+    _ = tasks.sleep(time)
+    copy (contents else panic("a desk has been opened"))
+  })
+}
+
+// Runs `action` a second after another picker began a turn, which has `wait` left to go.
+fn behind_another_picker<E>(wait: Duration, action: fn() fails E) {
+  _ = tasks.all(
+    () => {
+      _ = tasks.sleep(1s)
+      action()
+    },
+    () => take_a_turn(1s + wait),
+  )
+}
+
+test "an approval that expires during the wait for another picker doesn't count" {
+  var desk = open_desk()
+  Clock.ms = (at("16:00:00") - 2s).ms()
+  expect behind_another_picker(2s, () => desk.place(tesla("A", 1))) fails Refusal.too_few_usable(0)
+}
+
+test "a hold or a release waits 3 seconds for another picker, and no longer" {
+  var desk = open_desk()
+  behind_another_picker(2900ms, () => desk.place(tesla("A", 100)))
+  expect behind_another_picker(3100ms, () => desk.place(tesla("B", 1))) fails FileProblem { .. }
+  expect behind_another_picker(3100ms, () => desk.release(tesla("A", 100))) fails FileProblem { .. }
+  expect open_desk().book.all_holds() == [tesla("A", 100)]
+
+  behind_another_picker(2900ms, () => desk.release(tesla("A", 100)))
+  expect open_desk().book.all_holds().is_empty()
+}
