@@ -12,8 +12,8 @@ const max_wait = 3s
 // Says which file couldn't be used, and why.
 pub data FileProblem { message: Text }
 
-// A file that others change. `seen` is what it held when it was last read.
-type Source { path: Path, seen: List<u8>? = none, problem: Text? = none }
+// A file that others change. `seen` is what it held when it was last read, which copies share.
+type Source { path: Path, seen: Frozen<List<u8>>? = none, problem: Text? = none }
 
 // Passes the file to `load` if it has changed, and returns true if that succeeded. This compares
 // the contents, since a file's size and time can stay the same through an edit.
@@ -23,11 +23,11 @@ fn Source.follow<E: Shown>(edit self, load: fn([u8]) fails E) -> Bool {
     return false
   }
 
-  if @seen is some(seen) and seen == contents { return false }
+  if @seen is some(seen) and seen.value == contents { return false }
 
   @problem = none
   load(contents) catch e { @problem = "{e}" }
-  @seen = contents
+  @seen = Frozen.of(contents)
   @problem is none
 }
 
@@ -82,40 +82,45 @@ fn Desk.follow_holds(edit self) {
   if @holds.follow(contents => book.replace_holds(hold_file.parse(contents))) { @revision += 1 }
 }
 
-// Nothing is granted while a file can't be read, since it may have withdrawn an approval.
+// The approvals and the time are read after the wait for other pickers, since an approval may be
+// cut or expire during it. Nothing is granted while their file can't be read, as it may have
+// withdrawn one.
 pub fn Desk.place(edit self, hold: Hold) {
-  @refresh()
-  if @problem() is some(message) { fail FileProblem { message } }
-  @change_holds((edit book, now) => book.place(hold, now))
+  @change_holds((edit draft) => {
+    draft.follow_approvals()
+    if draft.problem() is some(message) { fail FileProblem { message } }
+    draft.book.place(hold, Clock.now())
+  })
 }
 
 // Releases the hold that the trader was shown, and not one that another picker has put in its
 // place.
 pub fn Desk.release(edit self, hold: Hold) {
-  @change_holds((edit book, _) => {
-    if book.release(hold.order) != hold { fail Refusal.not_held }
+  @change_holds((edit draft) => {
+    if draft.book.release(hold.order) != hold { fail Refusal.not_held }
   })
 }
 
-// Other pickers wait from the read to the save, so two can't be granted the same shares. The time
-// is read after that wait, and the book changes only once the save has succeeded.
-fn Desk.change_holds(edit self, change: fn(edit Book, Moment) fails Refusal) {
-  var draft = @book
+// Other pickers wait from the read to the save, so two can't be granted the same shares. `change`
+// gets a copy of this desk with the saved holds, which takes its place once the save has succeeded.
+fn Desk.change_holds(edit self, change: readonly fn(edit Desk) fails Refusal | FileProblem) {
+  var draft = self
   io.update(@holds.path, wait: max_wait, contents => {
     // Starting afresh here would free the shares of every pending order.
     saved = contents else fail error.other("the file has gone")
-    draft.replace_holds(hold_file.parse(saved))
-    change(edit draft, Clock.now())
-    hold_file.encode(draft.all_holds())
+    draft.book.replace_holds(hold_file.parse(saved))
+    draft.holds.problem = none
+    change(edit draft)
+    hold_file.encode(draft.book.all_holds())
   }) catch e {
     if e is Refusal(refusal) { fail refusal }
+    if e is FileProblem(problem) { fail problem }
     fail FileProblem { message: "Can't save the holds: {e}" }
   }
 
-  @book = draft
+  self = draft
   @revision += 1
 
   // Another picker could put the file back as it was last seen, which has to count as a change.
-  @holds.seen = hold_file.encode(@book.all_holds())
-  @holds.problem = none
+  @holds.seen = Frozen.of(hold_file.encode(@book.all_holds()))
 }

@@ -171,3 +171,25 @@ test "a hold or a release waits 3 seconds for another picker, and no longer" {
   behind_another_picker(2900ms, () => desk.release(tesla("A", 100)))
   expect open_desk().book.all_holds().is_empty()
 }
+
+test "an approval that's cut during the wait for another picker doesn't count" {
+  var desk = open_desk()
+  expect tasks.all(
+    () => behind_another_picker(2s, () => desk.place(tesla("A", 11))),
+    () => {
+      _ = tasks.sleep(2s)
+      approve_tesla("10")
+    },
+  ) fails Refusal.too_few_usable(10)
+}
+
+test "nothing is granted if the approval file goes bad during the wait for another picker" {
+  var desk = open_desk()
+  expect tasks.all(
+    () => behind_another_picker(2s, () => desk.place(tesla("A", 1))),
+    () => {
+      _ = tasks.sleep(2s)
+      approve_tesla("lots")
+    },
+  ) fails FileProblem { .. }
+}
