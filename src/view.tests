@@ -2,6 +2,7 @@
 import clock { FakeClock }
 import system { FakeLog }
 import zone { Zone }
+import ./book
 import ./desk { Desk }
 import ./hold_file
 import ./samples { at }
@@ -25,6 +26,25 @@ fn Picker.press(edit self, keys: Str) -> Text {
   edit app = @app
   frame = @session.render((edit provider) => with ui.View = edit provider { show(edit app) })
   frame.text().lines().map(line => line.replace("│", " ").words().list().join(" ")).join("\n")
+}
+
+// Lets time pass with no keys, and returns the last screen. As in the real loop, a new one is drawn
+// only when one of the view's timers is due.
+fn Picker.idle(edit self, time: Duration) -> Text {
+  var screen = @press(""), left = time
+  while @session.next_timeout() is some(wait) and wait <= left {
+    @pass(wait)
+    left -= wait
+    screen = @press("")
+  }
+
+  @pass(left)
+  screen
+}
+
+fn Picker.pass(edit self, time: Duration) {
+  Clock.ms += time.ms()
+  @session.advance(time)
 }
 
 const down = "\x1b[B"
@@ -64,6 +84,14 @@ test "an approval expires on the screen, and leaves a hold uncovered" {
   expect after.contains("Harbor Trust 2,000 2027-01-07 12:00:00 UTC expired")
 }
 
+test "with no key pressed, an expiry shows within a tenth of a second" {
+  lead = each(1ms, 99ms, 100ms, 101ms, 550ms, 1001ms)
+  Clock.ms = (at("12:00:00") - lead).ms()
+  var picker = Picker.start()
+  expect picker.idle(lead - 1ms).contains("Apple Inc. 7,000 0 7,000")
+  expect picker.idle(101ms).contains("Apple Inc. 5,000 0 5,000")
+}
+
 test "the screen says when the approvals were loaded, and how to place a hold" {
   var picker = Picker.start()
   screen = picker.press("")
@@ -95,6 +123,24 @@ test "a refused hold says why, and can be corrected" {
   expect picker.press("\rA\r1\r").contains("There's already a hold of 30 TSLA for order A.")
 }
 
+test "the form shows its own security's usable shares, as holds and expiries change them" {
+  var picker = Picker.start()
+  expect picker.press("tsla\rA\r100\r\r").contains("Usable 200")
+  _ = picker.press(escape)
+  _ = picker.press(escape)
+  expect picker.press("\rB\r1500\r\r").contains("Usable 5,500")
+  Clock.ms = at("12:00:00").ms()
+  expect picker.press("").contains("Usable 3,500")
+}
+
+test "a hold that can't be saved says so, and holds nothing" {
+  var picker = Picker.start()
+  Fs.free_bytes = 0
+  screen = picker.press("\rA\r1000\r")
+  expect screen.contains("Can't save the holds") and not screen.contains("Held 1,000")
+  expect picker.press(escape).contains("Apple Inc. 7,000 0 7,000")
+}
+
 test "an approval that expires while the form is open doesn't count" {
   var picker = Picker.start()
   expect picker.press("\rA\r7000").contains("Usable 7,000")
@@ -122,6 +168,35 @@ test "a release asks first, and restores the selected order's shares" {
   expect Fs.files["holds.csv"] == "order,ticker,shares\n"
 }
 
+test "only y answers the question with a release, and n or Esc closes it" {
+  key = each("y", "Y", "n", escape, "N", "\r", " ", "\t", "a", down)
+  var picker = Picker.start()
+  expect picker.press("\rA\r1000\r\t\t\r").contains("Release 1,000 AAPL for order A?")
+
+  is_yes = key is "y" | "Y"
+  is_closed = not picker.press(key).contains("Order filled or canceled?")
+  expect is_closed == (is_yes or key == "n" or key == escape)
+  expect Fs.files["holds.csv"] == "order,ticker,shares\n{if is_yes { "" } else { "A,AAPL,1000\n" }}"
+}
+
+test "y releases the hold that was asked about, though the list changes behind the question" {
+  var picker = Picker.start()
+  _ = picker.press("\rB\r500\r\t\t\r")
+  Fs.write_file("holds.csv", "order,ticker,shares\nA,AAPL,1\nB,AAPL,500\n")
+  _ = picker.idle(1s)
+  expect picker.press("y").contains("Released 500 AAPL for order B.")
+  expect Fs.files["holds.csv"] == "order,ticker,shares\nA,AAPL,1\n"
+}
+
+test "y releases nothing if another picker has changed the hold behind the question" {
+  var picker = Picker.start()
+  _ = picker.press("\rB\r500\r\t\t\r")
+  Fs.write_file("holds.csv", "order,ticker,shares\nB,AAPL,600\n")
+  screen = picker.press("y")
+  expect screen.contains("already been released") and screen.contains("Apple Inc. 7,000 600 6,400")
+  expect Fs.files["holds.csv"] == "order,ticker,shares\nB,AAPL,600\n"
+}
+
 test "a release that can't be saved says so, and keeps the hold" {
   var picker = Picker.start()
   _ = picker.press("\rA\r1000\r")
@@ -137,6 +212,24 @@ test "a changed file is loaded by itself, and the selection stays on its securit
   picker.session.advance(1s)
   screen = picker.press("")
   expect screen.contains("AMD AMD Inc. 40 0 40") and screen.contains("MSFT approvals")
+}
+
+test "another picker's holds and releases show within a second" {
+  var picker = Picker.start(), other = Desk.open("approvals.csv", "holds.csv")
+  hold = book.Hold { order: "A", ticker: "TSLA", shares: 120 }
+  other.place(hold)
+  expect picker.idle(1s).contains("Tesla Inc. 300 120 180")
+  other.release(hold)
+  expect picker.idle(1s).contains("Tesla Inc. 300 0 300")
+}
+
+test "a security that has left the file stays on the screen until its hold is released" {
+  var picker = Picker.start()
+  _ = picker.press("tsla\rA\r120\r")
+  Fs.write_file("approvals.csv", samples.header)
+  screen = picker.idle(1s)
+  expect screen.contains("TSLA Tesla Inc. 0 120 0") and screen.contains("None in the approval file")
+  expect picker.press("\t\ry").contains("0 matches")
 }
 
 test "a form stays on its security when a reload removes that from the list" {
