@@ -1,10 +1,12 @@
 // Ranks securities by how well their tickers or issuers match what the trader has typed.
 import idmap { Id }
+import text_search
 import unicode
 import extra/fuzzy
 import ./book { Book, Security }
 
-pub type Search { typed: Text, query: fuzzy.Query }
+// `folded` is what was typed, in lower case and without accents.
+pub type Search { folded: Text, query: fuzzy.Query }
 
 // How well a security matches. Higher is better.
 type Quality = (Int, Int)
@@ -14,7 +16,7 @@ data Match { id: Id<Security>, quality: Quality, ticker: Text }
 pub fn Search.new(text: Str) -> Search {
   // Tickers are typed in capitals, which fuzzy would take as a wish to match case.
   typed = unicode.lower(text.trim())
-  Search { typed, query: fuzzy.query(without_slashes(typed)) }
+  Search { folded: text_search.fold(typed), query: fuzzy.query(without_slashes(typed)) }
 }
 
 // fuzzy favors what follows a slash, as in a path, which would rank "Novo Nordisk A/S" too low.
@@ -22,6 +24,7 @@ fn without_slashes(text: Str) -> Text { text.replace("/", " ") }
 
 // Returns the better of the ticker's and the issuer's scores, or none if neither matches. A whole
 // ticker beats any score, since F scores no better on "F" than on every name that starts with one.
+// It has no score of its own, since fuzzy would put TpC above TPC.
 fn Search.quality(self, security: Security) -> Quality? {
   by_ticker = @query.score(without_slashes(security.ticker))
   by_issuer = @query.score(without_slashes(security.issuer))
@@ -31,7 +34,7 @@ fn Search.quality(self, security: Security) -> Quality? {
     try (by_ticker else by_issuer)
   }
 
-  (Int(security.ticker.equals_no_case_ascii(@typed)), score)
+  if text_search.fold(security.ticker) == @folded { (1, 0) } else { (0, score) }
 }
 
 // Returns the byte offsets of the characters that match in a ticker or an issuer's name.

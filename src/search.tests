@@ -18,6 +18,11 @@ test "part of a ticker or a name finds it, whatever the case or accents" {
   expect tickers(book, "zzz") == ""
 }
 
+test "a name is found by its own spelling, and by its plain letters" {
+  book = book_with(["DNNGY,Ørsted", "EQNR,Equinor"])
+  expect tickers(book, each("Ørsted", "ørsted", "orsted")) == "DNNGY"
+}
+
 test "with nothing typed, everything is listed in ticker order" {
   expect tickers(book_of(samples.approvals), each("", " ")) == "AAPL MSFT TSLA"
 }
@@ -29,6 +34,27 @@ test "a better match comes first" {
 test "a whole ticker comes first" {
   book = book_with(["AGM,Federal Agricultural", "FDX,FedEx", "F,Ford Motor"])
   expect tickers(book, "f") == "F AGM FDX"
+}
+
+test "a whole ticker comes first whatever its accents" {
+  expect tickers(book_with(["AAA,Öb Bank", "ÖB,Zeta"]), each("ÖB", "öb", "ob")) == "ÖB AAA"
+}
+
+test "whole tickers that differ only in case are in ticker order" {
+  book = book_with(["TpC,AT&T Series C", "TPC,Tutor Perini"])
+  expect tickers(book, each("TPC", "tpc")) == "TPC TpC"
+}
+
+test "the better of the ticker's and the issuer's scores counts" {
+  // BANKZ has the word in its ticker and ZBXAXNXK in its name, and each scatters it in the other.
+  book = book_with(["AAA,Big Anchor Ink", "BANKZ,Abracadabra Trunk", "ZBXAXNXK,Bank One"])
+  expect tickers(book, "bank") == "BANKZ ZBXAXNXK AAA"
+}
+
+test "the words all have to match the ticker, or all match the name" {
+  book = book_with(["XOM,Mobil Corp."])
+  expect tickers(book, each("xo", "m x", "corp mobil")) == "XOM"
+  expect tickers(book, each("xo mobil", "mobil zzz")) == ""
 }
 
 test "equal matches are in ticker order, whatever their lengths or places in the file" {
