@@ -42,6 +42,14 @@ pub type Book {
     }
   }
 
+  // Each security is filed under its own ticker.
+  claim every ticker: Text {
+    if @securities.find(ticker) is some(id) { @securities.at(id).ticker == ticker }
+  }
+  claim every id: Id<Security> {
+    if @securities.get(id) is some(it) { @securities.find(it.ticker) == id }
+  }
+
 pub fn Book.new() -> Book { Book {} }
 
 // True if the security has an approval, expired or not, or a hold.
@@ -75,6 +83,9 @@ pub fn Book.approved(self, security: Id<Security>, now: Moment) -> Total {
 // Returns the total of the security's holds.
 pub fn Book.held(self, security: Id<Security>) -> Total {
   claim result == @held_total(security)
+  claim if @securities.get(security) is some(it) { result == held_in(@all_holds(), it.ticker) } by {
+    if @securities.get(security) is some(it) { links_agree_with_holds(self, security, it.ticker) }
+  }
 
   @hold_links.members_of(security).sum(id => i128(@holds.at(id).shares))
 }
@@ -110,7 +121,9 @@ pub fn Book.place(edit self, hold: Hold, now: Moment) {
     found is some(it) and @held_total(it) <= @unexpired_total(it, now)
   }
 
-  claim if succeeds { @is_with_hold(old self, hold) }
+  claim if succeeds {
+    @is_with_hold(old self, hold) and @all_holds() == old @all_holds() + [hold]
+  }
 
   if @holds.find(hold.order) is some(id) { fail Refusal.already_held(@holds.at(id)) }
   security = @securities.find(hold.ticker) else fail Refusal.too_few_usable(0)
@@ -134,6 +147,8 @@ pub fn Book.release(edit self, order: Str) -> Hold {
   claim if succeeds {
     result.order == order and (old self).is_with_hold(self, result)
   }
+
+  claim if succeeds { is_permutation(@all_holds() + [result], old @all_holds()) }
 
   // Unless its security was short of approvals, exactly its shares become usable again.
   claim if succeeds and @securities.find(result.ticker) is some(it) {
@@ -161,6 +176,7 @@ pub fn Book.release(edit self, order: Str) -> Hold {
 // on the screen stays valid.
 pub fn Book.replace_approvals(edit self, listings: [Listing]) {
   claim identical(@holds, old @holds) and identical(@hold_links, old @hold_links)
+  claim @keeps_ids_of(old self)
 
   @approvals.clear()
   @approval_links = Groups.new()
@@ -179,9 +195,15 @@ pub fn Book.replace_approvals(edit self, listings: [Listing]) {
 // Puts these holds, each for a different order, in place of all the earlier ones. They've been
 // granted already, so they stand whatever is approved now.
 pub fn Book.replace_holds(edit self, holds: [Hold]) {
+  claim @all_holds() == holds
+  claim identical(@approvals, old @approvals) and identical(@approval_links, old @approval_links)
+  claim @keeps_ids_of(old self)
+
   @holds = NamedIdMap.new()
   @hold_links = Groups.new()
-  for hold in holds {
+  for at, hold in holds {
+    invariant @holds.by_id.values == holds[..at]
+
     security =
       @securities.find_or_add_by(hold.ticker, _ => Security { ticker: hold.ticker, issuer: "" })
     id = @holds.add(hold.order, hold) else panic("each order has one hold")

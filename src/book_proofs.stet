@@ -1,6 +1,17 @@
 // The terms that book.stet's claims use, and the lemmas that prove them.
 part of book
 
+pub spec fn held_in(holds: [Hold], ticker: Text) -> Int {
+  holds.sum(it => if it.ticker == ticker { it.shares } else { 0 })
+}
+
+// True if each of the earlier book's tickers still has the same id.
+spec fn Book.keeps_ids_of(self, earlier: Book) -> Bool {
+  every ticker: Text {
+    if earlier.securities.find(ticker) is some(id) { @securities.find(ticker) == id }
+  }
+}
+
 spec fn Book.hold_for(self, order: Text) -> Hold? { @holds.get(try @holds.find(order)) }
 
 spec fn Book.unexpired_total(self, security: Id<Security>, now: Moment) -> Int {
@@ -71,4 +82,17 @@ proof fn one_more_hold(more: Book, fewer: Book, added: Id<Hold>, security: Id<Se
   } else {
     order_is_ignored(after, before, id => more.shares_of(id))
   }
+}
+
+// Following a security's links finds just the holds that name its ticker.
+proof fn links_agree_with_holds(book: Book, security: Id<Security>, ticker: Text) {
+  require book.securities.find(ticker) == security
+  claim book.held_total(security) == held_in(book.all_holds(), ticker)
+
+  ids = book.holds.by_id.ids()
+  own = ids.filter(id => book.hold_links.owner_of(id) == security)
+  prove has_no_repeats(own)
+  order_is_ignored(book.hold_links.members_of(security), own, id => book.shares_of(id))
+  prove ids.map(id => if book.hold_links.owner_of(id) == security { book.shares_of(id) } else { 0 })
+    == book.all_holds().map(it => if it.ticker == ticker { it.shares } else { 0 })
 }
