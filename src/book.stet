@@ -28,6 +28,8 @@ pub type Book {
   approval_links: Groups<Security, Approval> = Groups.new(),
   holds: NamedIdMap<Text, Hold> = NamedIdMap.new(),  // named by their orders
   hold_links: Groups<Security, Hold> = Groups.new(),
+  // The rows that were last loaded.
+  pub readonly listings: ProofOnly<List<Listing>> = proof_only([]),
 }
   claim @approval_links.joins(@securities.by_id, @approvals)
   claim @hold_links.joins(@securities.by_id, @holds.by_id)
@@ -49,6 +51,9 @@ pub type Book {
   claim every id: Id<Security> {
     if @securities.get(id) is some(it) { @securities.find(it.ticker) == id }
   }
+
+  // Each security has all of its own rows, and no others.
+  claim every ticker: Text { @linked_approvals(ticker) == approvals_in(@listings, ticker) }
 
 pub fn Book.new() -> Book { Book {} }
 
@@ -73,6 +78,13 @@ pub fn Book.all_holds(self) -> [Hold] { @holds.by_id.values }
 // Returns the total of the security's unexpired approvals.
 pub fn Book.approved(self, security: Id<Security>, now: Moment) -> Total {
   claim result == @unexpired_total(security, now)
+  claim if @securities.get(security) is some(it) {
+    result == approved_in(@listings, it.ticker, now)
+  } by {
+    if @securities.get(security) is some(it) {
+      links_agree_with_rows(self, security, it.ticker, now)
+    }
+  }
 
   @approval_links.members_of(security).sum(id => {
     approval = @approvals.at(id)
@@ -175,12 +187,19 @@ pub fn Book.release(edit self, order: Str) -> Hold {
 // Puts these approvals in place of all the earlier ones. A security is never removed, so that an id
 // on the screen stays valid.
 pub fn Book.replace_approvals(edit self, listings: [Listing]) {
+  claim @listings == listings
   claim identical(@holds, old @holds) and identical(@hold_links, old @hold_links)
   claim @keeps_ids_of(old self)
 
   @approvals.clear()
   @approval_links = Groups.new()
-  for listing in listings {
+  @listings = proof_only(listings)
+  for at, listing in listings {
+    invariant every ticker: Text {
+      @linked_approvals(ticker) == approvals_in(listings[..at], ticker)
+    }
+
+    spec before = self
     security = @securities.find_or_add_by(listing.security.ticker, _ => listing.security)
 
     // Lenders spell an issuer's name in different ways, so the first one is used.
@@ -188,7 +207,27 @@ pub fn Book.replace_approvals(edit self, listings: [Listing]) {
       @securities.at(security).issuer = listing.security.issuer
     }
 
-    @approval_links.put(security, @approvals.add(listing.approval))
+    id = @approvals.add(listing.approval)
+    @approval_links.put(security, id)
+    prove @approval_links.members_of(security) == before.approval_links.members_of(security) + [id]
+    prove every other: Id<Security> {
+      other == security
+        or @approval_links.members_of(other) == before.approval_links.members_of(other)
+    }
+
+    prove every other: Id<Security> {
+      before.approval_links.members_of(other).map(it => @approvals.get(it))
+        == before.approval_links.members_of(other).map(it => before.approvals.get(it))
+    }
+
+    prove every ticker: Text {
+      @linked_approvals(ticker)
+        == if ticker == listing.security.ticker {
+          before.linked_approvals(ticker) + [some(listing.approval)]
+        } else {
+          before.linked_approvals(ticker)
+        }
+    }
   }
 }
 
@@ -196,7 +235,7 @@ pub fn Book.replace_approvals(edit self, listings: [Listing]) {
 // granted already, so they stand whatever is approved now.
 pub fn Book.replace_holds(edit self, holds: [Hold]) {
   claim @all_holds() == holds
-  claim identical(@approvals, old @approvals) and identical(@approval_links, old @approval_links)
+  claim @listings == old @listings
   claim @keeps_ids_of(old self)
 
   @holds = NamedIdMap.new()

@@ -1,6 +1,25 @@
 // The terms that book.stet's claims use, and the lemmas that prove them.
 part of book
 
+spec fn approvals_in(listings: [Listing], ticker: Text) -> [Approval?] {
+  listings.filter(it => it.security.ticker == ticker).map(it => some(it.approval))
+}
+
+spec fn Book.linked_approvals(self, ticker: Text) -> [Approval?] {
+  security = @securities.find(ticker) else return []
+  @approval_links.members_of(security).map(id => @approvals.get(id))
+}
+
+pub spec fn approved_in(listings: [Listing], ticker: Text, now: Moment) -> Int {
+  listings.sum(it => {
+    if it.security.ticker == ticker and not it.approval.expires <= now {
+      it.approval.shares
+    } else {
+      0
+    }
+  })
+}
+
 pub spec fn held_in(holds: [Hold], ticker: Text) -> Int {
   holds.sum(it => if it.ticker == ticker { it.shares } else { 0 })
 }
@@ -95,4 +114,19 @@ proof fn links_agree_with_holds(book: Book, security: Id<Security>, ticker: Text
   order_is_ignored(book.hold_links.members_of(security), own, id => book.shares_of(id))
   prove ids.map(id => if book.hold_links.owner_of(id) == security { book.shares_of(id) } else { 0 })
     == book.all_holds().map(it => if it.ticker == ticker { it.shares } else { 0 })
+}
+
+spec fn live_shares(approval: Approval?, now: Moment) -> Int {
+  if approval is some(it) and not it.expires <= now { it.shares } else { 0 }
+}
+
+// Following a security's links finds just the shares in the rows that name its ticker.
+proof fn links_agree_with_rows(book: Book, security: Id<Security>, ticker: Text, now: Moment) {
+  require book.securities.find(ticker) == security
+  claim book.unexpired_total(security, now) == approved_in(book.listings, ticker, now)
+
+  prove book.unexpired_total(security, now)
+    == book.linked_approvals(ticker).sum(it => live_shares(it, now))
+  prove approved_in(book.listings, ticker, now)
+    == approvals_in(book.listings, ticker).sum(it => live_shares(it, now))
 }
