@@ -59,17 +59,37 @@ pub fn Book.new() -> Book { Book {} }
 
 // True if the security has an approval, expired or not, or a hold.
 pub fn Book.is_listed(self, security: Id<Security>) -> Bool {
+  claim if @securities.get(security) is some(it) {
+    result
+      == (@listings.any(row => row.security.ticker == it.ticker)
+        or @all_holds().any(hold => hold.ticker == it.ticker))
+  }
+
+  proof holds_are_filed(self)
   not (@approval_links.members_of(security).is_empty()
     and @hold_links.members_of(security).is_empty())
 }
 
 // Returns the security's approvals, expired or not, with the earliest expiry first.
 pub fn Book.approvals_of(self, security: Id<Security>) -> List<Approval> {
-  @approval_links.members_of(security).map(id => @approvals.at(id)).sorted_by(it => it.expires)
+  claim if @securities.get(security) is some(it) {
+    is_permutation(result, approvals_in(@listings, it.ticker))
+  }
+
+  approvals = @approval_links.members_of(security).map(id => @approvals.at(id))
+  prove if @securities.get(security) is some(it) { approvals == @linked_approvals(it.ticker) }
+  approvals.sorted_by(it => it.expires)
 }
 
 // Returns the security's holds, sorted by order.
 pub fn Book.holds_of(self, security: Id<Security>) -> List<Hold> {
+  claim if @securities.get(security) is some(it) {
+    every hold: Hold {
+      result.has(hold) == (@all_holds().has(hold) and hold.ticker == it.ticker)
+    }
+  }
+
+  proof holds_are_filed(self)
   @hold_links.members_of(security).map(id => @holds.at(id)).sorted_by(it => it.order[..])
 }
 
@@ -126,6 +146,10 @@ pub fn Book.place(edit self, hold: Hold, now: Moment) {
     == (old @hold_for(hold.order) is none
       and found is some(it)
       and hold.shares <= (old self).usable(it, now))
+  claim succeeds
+    == (old @all_holds().all(it => it.order != hold.order)
+      and held_in(old @all_holds(), hold.ticker) + hold.shares
+        <= approved_in(old @listings, hold.ticker, now))
   claim if fails { identical(self, old self) }
 
   // A grant never leaves more shares held than are approved.
@@ -134,9 +158,14 @@ pub fn Book.place(edit self, hold: Hold, now: Moment) {
   }
 
   claim if succeeds {
+    held_in(@all_holds(), hold.ticker) <= approved_in(@listings, hold.ticker, now)
+  }
+
+  claim if succeeds {
     @is_with_hold(old self, hold) and @all_holds() == old @all_holds() + [hold]
   }
 
+  proof holds_are_filed(self)
   if @holds.find(hold.order) is some(id) { fail Refusal.already_held(@holds.at(id)) }
   security = @securities.find(hold.ticker) else fail Refusal.too_few_usable(0)
   usable = @usable(security, now)
@@ -216,14 +245,14 @@ pub fn Book.replace_approvals(edit self, listings: [Listing]) {
     }
 
     prove every other: Id<Security> {
-      before.approval_links.members_of(other).map(it => @approvals.get(it))
-        == before.approval_links.members_of(other).map(it => before.approvals.get(it))
+      before.approval_links.members_of(other).map(it => @approval_at(it))
+        == before.approval_links.members_of(other).map(it => before.approval_at(it))
     }
 
     prove every ticker: Text {
       @linked_approvals(ticker)
         == if ticker == listing.security.ticker {
-          before.linked_approvals(ticker) + [some(listing.approval)]
+          before.linked_approvals(ticker) + [listing.approval]
         } else {
           before.linked_approvals(ticker)
         }

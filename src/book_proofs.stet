@@ -1,13 +1,18 @@
 // The terms that book.stet's claims use, and the lemmas that prove them.
 part of book
 
-spec fn approvals_in(listings: [Listing], ticker: Text) -> [Approval?] {
-  listings.filter(it => it.security.ticker == ticker).map(it => some(it.approval))
+spec fn approvals_in(listings: [Listing], ticker: Text) -> [Approval] {
+  listings.filter(it => it.security.ticker == ticker).map(it => it.approval)
 }
 
-spec fn Book.linked_approvals(self, ticker: Text) -> [Approval?] {
+// Every link has an approval, but a spec function needs a value for any id.
+spec fn Book.approval_at(self, id: Id<Approval>) -> Approval {
+  @approvals.get(id) else Approval { lender: "", shares: 0, expires: Moment.epoch() }
+}
+
+spec fn Book.linked_approvals(self, ticker: Text) -> [Approval] {
   security = @securities.find(ticker) else return []
-  @approval_links.members_of(security).map(id => @approvals.get(id))
+  @approval_links.members_of(security).map(id => @approval_at(id))
 }
 
 pub spec fn approved_in(listings: [Listing], ticker: Text, now: Moment) -> Int {
@@ -116,8 +121,8 @@ proof fn links_agree_with_holds(book: Book, security: Id<Security>, ticker: Text
     == book.all_holds().map(it => if it.ticker == ticker { it.shares } else { 0 })
 }
 
-spec fn live_shares(approval: Approval?, now: Moment) -> Int {
-  if approval is some(it) and not it.expires <= now { it.shares } else { 0 }
+spec fn live_shares(approval: Approval, now: Moment) -> Int {
+  if approval.expires <= now { 0 } else { approval.shares }
 }
 
 // Following a security's links finds just the shares in the rows that name its ticker.
@@ -129,4 +134,14 @@ proof fn links_agree_with_rows(book: Book, security: Id<Security>, ticker: Text,
     == book.linked_approvals(ticker).sum(it => live_shares(it, now))
   prove approved_in(book.listings, ticker, now)
     == approvals_in(book.listings, ticker).sum(it => live_shares(it, now))
+}
+
+// Each hold in the list can be found by its order.
+proof fn holds_are_filed(book: Book) {
+  claim every hold in book.all_holds() { book.hold_for(hold.order) == hold }
+
+  prove every at in 0..book.all_holds().size {
+    id = book.holds.by_id.id_at(at)
+    book.holds.get(id) == book.all_holds()[at] and book.holds.find(book.holds.name_of(id)) == id
+  }
 }
