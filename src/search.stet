@@ -22,12 +22,24 @@ pub fn Search.new(text: Str) -> Search {
 // fuzzy favors what follows a slash, as in a path, which would rank "Novo Nordisk A/S" too low.
 fn without_slashes(text: Str) -> Text { text.replace("/", " ") }
 
+fn Search.score(self, name: Str) -> Int? { @query.score(without_slashes(name)) }
+
 // Returns the better of the ticker's and the issuer's scores, or none if neither matches. A whole
 // ticker beats any score, since F scores no better on "F" than on every name that starts with one.
 // It has no score of its own, since fuzzy would put TpC above TPC.
 fn Search.quality(self, security: Security) -> Quality? {
-  by_ticker = @query.score(without_slashes(security.ticker))
-  by_issuer = @query.score(without_slashes(security.issuer))
+  spec scores = [@score(security.ticker), @score(security.issuer)]
+  claim (result is none) == scores.all(it => it is none)
+  claim if result is some((tier, best)) {
+    if text_search.fold(security.ticker) == @folded {
+      (tier, best) == (1, 0)
+    } else {
+      tier == 0 and scores.has(some(best)) and every it in scores { (it else best) <= best }
+    }
+  }
+
+  by_ticker = @score(security.ticker)
+  by_issuer = @score(security.issuer)
   score = if by_ticker is some(a) and by_issuer is some(b) {
     max(a, b)
   } else {
