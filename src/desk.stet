@@ -3,7 +3,7 @@
 import error
 import io
 import ./approval_file
-import ./book { Book, Hold, Refusal }
+import ./book { Book, Hold, Refusal, approved_in, held_in }
 import ./hold_file
 
 // How long the screen may freeze while another picker saves its holds.
@@ -39,14 +39,23 @@ pub type Desk {
   approvals: Source,
   holds: Source,
 }
+  // An approval file that hasn't changed needn't be loaded again, since the book has its rows.
+  claim if @approvals.seen is some(seen) and @approvals.problem is none {
+    approval_file.parse(seen.value) == @book.listings
+  }
 
 // Loads both files, and creates the holds file if it's missing.
 pub fn Desk.open(take approvals_path: Path, take holds_path: Path) -> Desk {
+  claim never uses files except [files.read, io.update]
+  claim io.update.calls.size <= 1
+
   var desk = Desk { approvals: Source { path: approvals_path }, holds: Source { path: holds_path } }
   desk.follow_approvals()
   if desk.problem() is some(message) { fail FileProblem { message } }
 
   io.update(desk.holds.path, wait: max_wait, contents => {
+    claim if contents is some(saved) { result == saved }
+
     if contents is some(saved) { copy saved } else { hold_file.encode([]) }
   }) catch e {
     fail FileProblem { message: "Can't open the holds: {e}" }
@@ -86,6 +95,30 @@ fn Desk.follow_holds(edit self) {
 // cut or expire during it. Nothing is granted while their file can't be read, as it may have
 // withdrawn one.
 pub fn Desk.place(edit self, hold: Hold) {
+  // The holds are read first, once the wait is over, then the approvals, and the time last of all.
+  claim before io.read(path, _) { path == old @approvals.path and hold_file.parse called }
+  claim before Clock.now { io.read called }
+  claim before Book.place(_, _, _) {
+    after io.read returned _ { Clock.now called }
+  }
+
+  // It saves the holds that it read and this one, and only if the file's unexpired rows cover them.
+  claim before hold_file.encode(holds) {
+    last hold_file.parse returned saved and holds == saved + [hold]
+  }
+
+  claim before hold_file.encode(holds) {
+    last io.read returned contents
+      and last Clock.now returned now
+      and held_in(holds, hold.ticker)
+        <= approved_in(approval_file.parse(contents), hold.ticker, now)
+  }
+
+  claim never uses files except [files.read, io.update]
+  claim io.update.calls.size <= 1
+  claim if succeeds { io.update returned _ }
+  claim if fails { identical(@book, old @book) }
+
   @change_holds((edit draft) => {
     draft.follow_approvals()
     if draft.problem() is some(message) { fail FileProblem { message } }
@@ -96,6 +129,16 @@ pub fn Desk.place(edit self, hold: Hold) {
 // Releases the hold that the trader was shown, and not one that another picker has put in its
 // place.
 pub fn Desk.release(edit self, hold: Hold) {
+  // It saves the holds that it read, less exactly this one.
+  claim before hold_file.encode(holds) {
+    last hold_file.parse returned saved and is_permutation(holds + [hold], saved)
+  }
+
+  claim never uses files except [files.read, io.update]
+  claim io.update.calls.size <= 1
+  claim if succeeds { io.update returned _ }
+  claim if fails { identical(@book, old @book) }
+
   @change_holds((edit draft) => {
     if draft.book.release(hold.order) != hold { fail Refusal.not_held }
   })
@@ -106,6 +149,14 @@ pub fn Desk.release(edit self, hold: Hold) {
 fn Desk.change_holds(edit self, change: readonly fn(edit Desk) fails Refusal | FileProblem) {
   var draft = self
   io.update(@holds.path, wait: max_wait, contents => {
+    // These are the bytes that the claims of `place` and `release` speak of.
+    claim if succeeds {
+      last hold_file.parse(parsed) returned _
+        and contents == parsed
+        and last hold_file.encode returned encoded
+        and result == encoded
+    }
+
     // Starting afresh here would free the shares of every pending order.
     saved = contents else fail error.other("the file has gone")
     draft.book.replace_holds(hold_file.parse(saved))

@@ -12,6 +12,9 @@ import ./app { App }
 import ./desk { Desk }
 import ./view
 
+// Nothing writes a file but these three, whose own claims say what they save.
+claim never uses files except [files.read, Desk.open, Desk.place, Desk.release]
+
 // Finds securities, and shows how many located shares are usable.
 data Options {
   approvals: cli.File,  // the desk's approval file
