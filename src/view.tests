@@ -277,3 +277,121 @@ test "whatever is typed, on any screen, the file has the holds that are shown" (
   for action in actions.first_items(30) { _ = picker.press(keys_for(action)) }
   expect hold_file.parse(Fs.files["holds.csv"]) == picker.app.desk.book.all_holds()
 }
+
+// There are few tickers, orders and times, so that random steps often meet.
+type Few = Int where 0 <= it <= 2
+type Count = Int where 1 <= it <= 6
+data Row { ticker: Few, shares: Count, hour: Few }
+type Rows = List<Row> where it.size <= 8
+data Order { id: Few, ticker: Few, shares: Count }
+
+type Event =
+  | approve(Rows)
+  | place_here(Order)
+  | place_elsewhere(Order)
+  | release_here(ticker: Few)
+  | release_elsewhere(ticker: Few)
+  | next_hour
+  | restart
+
+type Events = List<Event> where it.size <= 12
+
+// The spec's rules, over plain lists.
+data Day { rows: List<Row>, orders: List<Order> = [], hour: Int = 0 }
+
+fn Day.approved(self, ticker: Few) -> Int {
+  @rows.filter(it => it.ticker == ticker and not it.hour <= @hour).sum(it => it.shares)
+}
+
+fn Day.orders_for(self, ticker: Few) -> List<Order> {
+  @orders.filter(it => it.ticker == ticker).sorted_by(it => it.id)
+}
+
+fn Day.held(self, ticker: Few) -> Int { @orders_for(ticker).sum(it => it.shares) }
+
+fn Day.usable(self, ticker: Few) -> Int { max(@approved(ticker) - @held(ticker), 0) }
+
+fn Day.is_listed(self, ticker: Few) -> Bool {
+  @rows.any(it => it.ticker == ticker) or @held(ticker) > 0
+}
+
+fn Day.figures(self) -> List<Text> {
+  var lines = List<Text>()
+  for ticker in 0..=2 {
+    counts = [@approved(ticker), @held(ticker), @usable(ticker)].map(it => it.with_commas())
+    if @is_listed(ticker) { lines.push("T{ticker} {counts.join(" ")}") }
+  }
+
+  lines
+}
+
+fn Day.place(edit self, order: Order) {
+  if order.shares <= @usable(order.ticker) and @orders.all(it => it.id != order.id) {
+    @orders.push(order)
+  }
+}
+
+fn Order.hold(self) -> book.Hold {
+  book.Hold { order: "O{@id}", ticker: "T{@ticker}", shares: @shares }
+}
+
+fn write_approvals(rows: [Row]) {
+  lines = rows.map(it => "T{it.ticker},Acme,Elm,{it.shares},2027-01-07T1{it.hour}:00:00Z\n")
+  Fs.write_file("approvals.csv", samples.header + lines.join(""))
+}
+
+// Returns the table's lines for the tickers T0 to T2, without their issuers.
+fn figures(screen: Str) -> List<Text> {
+  screen.lines()
+    .filter(it => it.starts_with("T") and it.get(2) == ' ')
+    .map(it => it.replace(" Acme", ""))
+}
+
+test "through a day shared with another picker, the screen and the file agree with plain lists" (
+  first: Rows,
+  events: Events,
+) {
+  write_approvals(first)
+  var day = Day { rows: first }
+  var picker = Picker.start()
+  var other = Desk.open("approvals.csv", "holds.csv")
+  for event in events {
+    match event {
+      :approve(rows) => {
+        write_approvals(rows)
+        day.rows = rows
+      }
+      :place_here(order) => if day.is_listed(order.ticker) {
+        _ = picker.press("t{order.ticker}\rO{order.id}\r{order.shares}\r")
+        day.place(order)
+      }
+      :place_elsewhere(order) => {
+        other.place(order.hold()) catch book.Refusal(_) {}
+        day.place(order)
+      }
+      :release_here(ticker) => if day.orders_for(ticker).first() is some(order) {
+        _ = picker.press(
+          "t{ticker}\t{if day.rows.any(it => it.ticker == ticker) { "\t" } else { "" }}\ry"
+        )
+        day.orders.retain(it => it.id != order.id)
+      }
+      :release_elsewhere(ticker) => if day.orders_for(ticker).last() is some(order) {
+        other.release(order.hold())
+        day.orders.retain(it => it.id != order.id)
+      }
+      :next_hour => {
+        day.hour += 1
+        Clock.ms = (at("10:00:00") + 1h * day.hour).ms()
+      }
+      :restart => picker = Picker.start()
+    }
+
+    // One Esc may close a refused form, and the next ends the search.
+    _ = picker.press(escape)
+    _ = picker.press(escape)
+    picker.pass(1s)
+    expect figures(picker.press("")) == day.figures()
+    expect hold_file.parse(Fs.files["holds.csv"]).sorted_by(it => it.order[..])
+      == day.orders.sorted_by(it => it.id).map(it => it.hold())
+  }
+}
