@@ -40,5 +40,8 @@
 - A bad file at the start ends the program with exit code 1.
 - A hold or a release counts only once it's saved. Both are refused while the holds file is damaged
   or has gone, or if another picker keeps it busy for 3 seconds.
+- If the disk fails at the very end of a save, the picker says that it can't save, though the change
+  is in the file. The screen then shows what the file holds.
 - Time is the computer's clock, so setting that back revives an expired approval. The screen catches
   up with an expiry within a tenth of a second, and a hold is judged at the instant that it's placed.
+  That's after any wait for another picker, by the approval file and the time as they are then.

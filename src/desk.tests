@@ -136,6 +136,38 @@ test "whatever fails, traders never hold too much, and no granted hold is lost" 
   for i, order in orders { expect not answers[i] or saved.has(tesla(order, 100)) }
 }
 
+fn is_released(hold: Hold) -> Bool {
+  var desk = open_desk() catch _ { return false }
+  desk.release(hold) catch _ { return false }
+  true
+}
+
+test "whatever fails, a hold is released once, and its shares go to one trader after that" {
+  var desk = open_desk()
+  desk.place(tesla("A", 100))
+  desk.place(tesla("B", 200))
+  done = simulate(() => tasks.map(["A", "C", "A", "D"], order => {
+    if order == "A" { is_released(tesla("A", 100)) } else { is_granted(tesla(order, 100)) }
+  }))
+
+  Disk.restart(Sim.below(9))
+
+  saved = hold_file.parse(Fs.files["holds.csv"])
+  expect saved.has(tesla("B", 200)) and saved.sum(it => it.shares) <= 300
+  expect not (done[0] and done[2])
+  expect not (done[0] or done[2]) or not saved.has(tesla("A", 100))
+  expect not done[1] or saved.has(tesla("C", 100))
+  expect not done[3] or saved.has(tesla("D", 100))
+}
+
+test "a save that fails once the file is replaced is reported, and a reload shows its hold" {
+  var desk = open_desk()
+  Fs.syncs_before_failure = 1  // The new file is synced, but not its folder.
+  expect desk.place(tesla("A", 100)) fails FileProblem { .. }
+  desk.refresh()
+  expect desk.book.all_holds() == [tesla("A", 100)] and desk.usable("TSLA") == 200
+}
+
 // Keeps the holds file busy, as another picker does while it saves to a slow disk.
 fn take_a_turn(time: Duration) {
   io.update("holds.csv", contents => {
