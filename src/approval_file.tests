@@ -40,4 +40,17 @@ test "blank cells, short rows and other encodings are refused" {
   expect problem([0xff, 0xfe]) == "it isn't UTF-8 text"
 }
 
+test "a blank cell in any column is refused" {
+  blank = each(0..5)
+  var cells: List<Text> = ["A", "Acme", "Elm", "1", "2027-01-07T16:00:00Z"]
+  cells[blank] = " "
+  expect problem(header + cells.join(",")) == "line 2: {columns[blank]} is blank"
+}
+
+test "an unquoted comma in a count, or a second shares column, isn't read as another number" {
+  expect problem("ticker,issuer,lender,expires,shares\nA,Acme,Elm,2027-01-07T16:00:00Z,1,900")
+    .contains("line 2")
+  expect problem("ticker,issuer,lender,shares,expires,Shares\n").contains("the same name")
+}
+
 test "no row makes the reader panic" (row: Text) { _ = problem(header + row) }

@@ -70,6 +70,17 @@ test "a holds file that's damaged or gone is never started afresh under a runnin
   expect not io.exists("holds.csv")
 }
 
+test "once the holds file is mended, a hold is granted with no need to reload" {
+  var desk = open_desk()
+  io.save("holds.csv", "shopping list")
+  desk.refresh()
+  expect desk.problem() is not none
+
+  io.save("holds.csv", "order,ticker,shares\nA,TSLA,100\n")
+  desk.place(tesla("B", 50))
+  expect desk.problem() is none and desk.usable("TSLA") == 150
+}
+
 fn approve_tesla(shares: Str) {
   io.save("approvals.csv", "{header}TSLA,Tesla,Elm,{shares},2027-01-07T16:00:00Z\n")
 }

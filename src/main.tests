@@ -20,6 +20,13 @@ test "Ctrl-Q quits, and the terminal is put back" {
   expect Stdout.out.contains("Apple Inc.")
 }
 
+test "times are shown in the computer's time zone" {
+  run_as_written()
+  Env.vars["TZ"] = "EST5"
+  Stdin.after(1s, "\x11")
+  expect main() == 0 and Stdout.out.contains("2027-01-07 11:00:00 EST")
+}
+
 test "Ctrl-C isn't a success" {
   run_as_written()
   Stdin.after(1s, "\x03")

@@ -92,6 +92,29 @@ test "with no key pressed, an expiry shows within a tenth of a second" {
   expect picker.idle(101ms).contains("Apple Inc. 5,000 0 5,000")
 }
 
+test "each hold is shown with its own shares, and so is a shortfall of one share" {
+  Fs.write_file("holds.csv", "order,ticker,shares\nB,AAPL,4001\nC,TSLA,7\nA,AAPL,3000\n")
+  var picker = Picker.start()
+  screen = picker.press("")
+  expect screen.contains(" A 3,000\n")
+    and screen.contains(" B 4,001\n")
+    and not screen.contains("C 7")
+  expect screen.contains("\n1 not covered\n")
+}
+
+test "a hold on a security that was never approved is listed with no issuer" {
+  Fs.write_file("holds.csv", "order,ticker,shares\nA,GONE,5\n")
+  var picker = Picker.start()
+  expect picker.press("").contains("\nGONE 0 5 0\n")
+}
+
+test "a notice goes after 6 seconds" {
+  var picker = Picker.start()
+  _ = picker.press("\rA\r 10 \r")
+  expect picker.idle(5900ms).contains("Held 10 AAPL for order A.")
+  expect not picker.idle(200ms).contains("Held 10 AAPL")
+}
+
 test "the screen says when the approvals were loaded, and how to place a hold" {
   var picker = Picker.start()
   screen = picker.press("")
@@ -146,6 +169,14 @@ test "an approval that expires while the form is open doesn't count" {
   expect picker.press("\rA\r7000").contains("Usable 7,000")
   Clock.ms = at("12:00:00").ms()
   expect picker.press("\r").contains("Not enough shares: 5,000 usable.")
+}
+
+test "a refusal brings the form's figure up to date" {
+  var picker = Picker.start()
+  expect picker.press("tsla\rA\r300").contains("Usable 300")
+  Fs.write_file("holds.csv", "order,ticker,shares\nB,TSLA,100\n")
+  screen = picker.press("\r")
+  expect screen.contains("Not enough shares: 200 usable.") and screen.contains("Usable 200")
 }
 
 test "Esc drops the form, and Enter does nothing if nothing matches" {
@@ -252,6 +283,14 @@ test "Ctrl-R reloads at once, and a warning stays until a bad file is mended" {
 
   Fs.write_file("approvals.csv", samples.approvals)
   expect not picker.press("\x12").contains("Can't load")
+}
+
+test "Ctrl-R says that all is up to date only if it is" {
+  var picker = Picker.start()
+  expect picker.press("\x12").contains("are up to date")
+  Fs.write_file(each("approvals.csv", "holds.csv"), "shopping list")
+  screen = picker.press("\x12")
+  expect screen.contains("Figures may be out of date") and not screen.contains("are up to date")
 }
 
 type Action = letter | digit | enter | tab | down | escape | yes | place
