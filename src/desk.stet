@@ -99,6 +99,10 @@ pub fn Desk.place(edit self, hold: Hold) {
   claim before io.read(path, _) { path == old @approvals.path and hold_file.parse called }
   claim before Clock.now { io.read called }
   claim before Book.place(_, _, _) {
+    after hold_file.parse returned _ { io.read called }
+  }
+
+  claim before Book.place(_, _, _) {
     after io.read returned _ { Clock.now called }
   }
 
