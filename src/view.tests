@@ -228,6 +228,25 @@ test "y releases nothing if another picker has changed the hold behind the quest
   expect Fs.files["holds.csv"] == "order,ticker,shares\nB,AAPL,600\n"
 }
 
+test "the selected hold stays selected when another picker releases the one above it" {
+  Fs.write_file("holds.csv", "order,ticker,shares\nB,AAPL,2\nC,AAPL,3\nD,AAPL,4\n")
+  var picker = Picker.start()
+  _ = picker.press("\t\t{down}")
+  Fs.write_file("holds.csv", "order,ticker,shares\nC,AAPL,3\nD,AAPL,4\n")
+  _ = picker.idle(1s)
+  expect picker.press("\ry").contains("Released 3 AAPL for order C.")
+  expect Fs.files["holds.csv"] == "order,ticker,shares\nD,AAPL,4\n"
+}
+
+test "when the selected security leaves the list, the next one's first hold is selected" {
+  Fs.write_file("holds.csv", "order,ticker,shares\nB,AAPL,2\nC,AAPL,3\nG,GONE,4\nH,GONE,5\n")
+  var picker = Picker.start()
+  _ = picker.press("{down}\t{down}")
+  Fs.write_file("holds.csv", "order,ticker,shares\nB,AAPL,2\nC,AAPL,3\n")
+  _ = picker.idle(1s)
+  expect picker.press("\r").contains("Release 2 AAPL for order B?")
+}
+
 test "a release that can't be saved says so, and keeps the hold" {
   var picker = Picker.start()
   _ = picker.press("\rA\r1000\r")
