@@ -453,3 +453,42 @@ test "through a day shared with another picker, the screen and the file agree wi
       == day.orders.sorted_by(it => it.id).map(it => it.hold())
   }
 }
+
+type Five = Int where 0 <= it <= 4
+
+// Each is whether one of the orders O0 to O4 has a hold.
+type Pending = [Bool; 5]
+
+fn write_holds(pending: Pending) {
+  var text = "order,ticker,shares\n"
+  for id, is_pending in pending {
+    if is_pending { text.add("O{id},AAPL,10\n") }
+  }
+
+  Fs.write_file("holds.csv", text)
+}
+
+test "however holds come and go around it, the hold that was selected is the one released" (
+  chosen: Five,
+  first: Pending,
+  later: List<Pending>,
+  places_one: Bool,
+) {
+  var pending = copy first
+  pending[chosen] = true
+  write_holds(pending)
+  var picker = Picker.start()
+  _ = picker.press("\t\t" + down.repeat(pending[..chosen].count(it => it)))
+  for others in later.first_items(3) {
+    pending = others
+    pending[chosen] = true
+    write_holds(pending)
+    _ = picker.idle(1s)
+  }
+
+  if places_one {
+    expect picker.press("\t\rNEW\r1\r\t\t").contains("Held 1 AAPL")
+  }
+
+  expect picker.press("\ry").contains("Released 10 AAPL for order O{chosen}.")
+}
