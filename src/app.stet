@@ -25,7 +25,8 @@ pub data App {
   ranked_revision: Int = 0,
   selected: Size = 0,
   selected_approval: Size = 0,
-  selected_hold: Size = 0,
+  // The order whose hold is selected. Its row changes as other holds come and go.
+  selected_order: Text = "",
   form: HoldForm? = none,
   // The hold that the trader is being asked about.
   releasing: Hold? = none,
@@ -48,7 +49,7 @@ fn App.rank(edit self) {
 // Ranks what has been typed, and selects the best match.
 pub fn App.search(edit self) {
   @rank()
-  (@selected, @selected_approval, @selected_hold) = (0, 0, 0)
+  @select_afresh(0)
 }
 
 // Catches up with the files. The selection follows its security, if that's still listed.
@@ -58,7 +59,11 @@ pub fn App.refresh(edit self) {
 
   before = @selected_security()
   @rank()
-  @selected = @matches.find_where(id => id == before) else 0
+  if @matches.find_where(id => id == before) is some(row) {
+    @selected = row
+  } else {
+    @select_afresh(0)
+  }
 }
 
 pub fn App.reload(edit self) {
@@ -67,9 +72,12 @@ pub fn App.reload(edit self) {
 }
 
 pub fn App.select(edit self, row: Size) {
-  if row != @selected {
-    (@selected, @selected_approval, @selected_hold) = (row, 0, 0)
-  }
+  if row != @selected { @select_afresh(row) }
+}
+
+// Selects a security, with its first approval and its first hold.
+fn App.select_afresh(edit self, row: Size) {
+  (@selected, @selected_approval, @selected_order) = (row, 0, "")
 }
 
 pub fn App.open_form(edit self) {

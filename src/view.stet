@@ -184,17 +184,15 @@ fn holds_panel(edit app: App, security: Id<Security>, now: Moment) {
   ui.panel("Holds", width: :fill, () => {
     if holds.is_empty() { return ui.label("No pending orders", style: muted) }
 
-    app.selected_hold = ui.table_list(
-      "holds",
-      hold_columns,
-      holds.size,
-      app.selected_hold,
-      (row, column) => {
-        hold = holds[row]
-        if column == 0 { ui.label(hold.order) } else { shares_cell(hold.shares) }
-      },
-    )
-    if ui.is_pressed(:enter, help: "release") { app.releasing = holds[app.selected_hold] }
+    // If the selected order has gone, this is the one after it, or else the last.
+    current = holds.find_where(it => it.order >= app.selected_order) else (holds.size - 1)
+    selected = ui.table_list("holds", hold_columns, holds.size, current, (row, column) => {
+      hold = holds[row]
+      if column == 0 { ui.label(hold.order) } else { shares_cell(hold.shares) }
+    })
+
+    app.selected_order = holds[selected].order
+    if ui.is_pressed(:enter, help: "release") { app.releasing = holds[selected] }
 
     uncovered = app.desk.book.uncovered(security, now)
     if uncovered > 0 {

@@ -238,6 +238,14 @@ test "the selected hold stays selected when another picker releases the one abov
   expect Fs.files["holds.csv"] == "order,ticker,shares\nD,AAPL,4\n"
 }
 
+test "when the selected hold goes, the next one is selected, or else the last" {
+  Fs.write_file("holds.csv", "order,ticker,shares\nA,AAPL,1\nB,AAPL,2\nC,AAPL,3\nD,AAPL,4\n")
+  var picker = Picker.start()
+  expect picker.press("\t\t{down}{down}\ry").contains("Released 3 AAPL for order C.")
+  expect picker.press("\ry").contains("Released 4 AAPL for order D.")
+  expect picker.press("\ry").contains("Released 2 AAPL for order B.")
+}
+
 test "when the selected security leaves the list, the next one's first hold is selected" {
   Fs.write_file("holds.csv", "order,ticker,shares\nB,AAPL,2\nC,AAPL,3\nG,GONE,4\nH,GONE,5\n")
   var picker = Picker.start()
