@@ -31,6 +31,13 @@ test "a saved hold is kept even if its security has no approvals" {
   expect desk.book.uncovered(id_of(desk.book, "GONE"), Clock.now()) == 5
 }
 
+test "a saved hold counts though its cells have spaces around them" {
+  Fs.write_file("holds.csv", "order,ticker,shares\nA , TSLA,200\n")
+  var desk = open_desk()
+  expect desk.place(tesla("B", 101)) fails Refusal.too_few_usable(100)
+  expect desk.place(tesla("A", 1)) fails Refusal.already_held(tesla("A", 200))
+}
+
 test "a picker whose screen is out of date can't take shares that another has" {
   var first = open_desk(), second = open_desk()
   first.place(tesla("A", 200))
