@@ -3,6 +3,10 @@
 part book_proofs
 
 import idmap { Groups, Id, IdMap, NamedIdMap }
+import unicode
+
+// A ticker or an order's ID. These are compared exactly, so a stray space would make another one.
+pub type Symbol = Text where not it.is_empty() and unicode.trim(it) == it
 
 pub type Shares = Int where it >= 0
 pub type HeldShares = Int where it >= 1
@@ -10,13 +14,13 @@ pub type HeldShares = Int where it >= 1
 // A sum of shares. It's wider than they are, so no file can make it overflow.
 pub type Total = i128
 
-pub data Security { ticker: Text, issuer: Text }
+pub data Security { ticker: Symbol, issuer: Text }
 pub data Approval { lender: Text, shares: Shares, expires: Moment }
 
 // An approval and the security that it's for, as the approval file gives them.
 pub data Listing { security: Security, approval: Approval }
 
-pub data Hold { order: Text, ticker: Text, shares: HeldShares }
+pub data Hold { order: Symbol, ticker: Symbol, shares: HeldShares }
 
 pub type Refusal = already_held(Hold) | too_few_usable(Total) | not_held
 
