@@ -1,8 +1,7 @@
 // The state of the interface, and what the trader can do to it.
 import idmap { Id }
-import unicode
 import zone { Zone }
-import ./book { HeldShares, Hold, Refusal, Security }
+import ./book { HeldShares, Hold, Refusal, Security, parse_symbol }
 import ./desk { Desk, FileProblem }
 import ./search { Search }
 import ./wording
@@ -87,8 +86,7 @@ pub fn App.open_form(edit self) {
 // Places the form's hold. If that's refused, the form stays open and says why.
 pub fn App.submit_form(edit self) {
   edit form = @form else return
-  order = unicode.trim(form.order)
-  if order.is_empty() {
+  order = parse_symbol(form.order) else {
     form.problem = "Type the order's ID."
     return
   }

@@ -2,8 +2,7 @@
 import csv
 import error
 import time
-import unicode
-import ./book { Approval, Listing, Security, Shares }
+import ./book { Approval, Listing, Security, Shares, Symbol, parse_symbol }
 
 const columns = ["ticker", "issuer", "lender", "shares", "expires"]
 
@@ -34,8 +33,8 @@ fn parse_row(reader: csv.Reader) -> Listing {
 
 fn parse_shares(text: Str) -> Shares? { Shares.of(try text.to_int()) }
 
-fn cell(reader: csv.Reader, column: Str) -> Str {
-  text = unicode.trim(reader.get(column) else panic("the header was checked"))
-  if text.is_empty() { fail error.other("line {reader.line}: {column} is blank") }
-  text
+// Every cell is trimmed and can't be blank, like a ticker.
+fn cell(reader: csv.Reader, column: Str) -> Symbol {
+  text = reader.get(column) else panic("the header was checked")
+  parse_symbol(text) else fail error.other("line {reader.line}: {column} is blank")
 }

@@ -8,6 +8,9 @@ import unicode
 // A ticker or an order's ID. These are compared exactly, so a stray space would make another one.
 pub type Symbol = Text where not it.is_empty() and unicode.trim(it) == it
 
+// Trims the text, and returns none if it's blank.
+pub fn parse_symbol(text: Str) -> Symbol? { Symbol.of(unicode.trim(text)) }
+
 pub type Shares = Int where it >= 0
 pub type HeldShares = Int where it >= 1
 

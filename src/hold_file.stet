@@ -1,7 +1,7 @@
 // Reads and writes the holds file, which is CSV with a row for each pending order.
 import csv
 import error
-import ./book { HeldShares, Hold }
+import ./book { HeldShares, Hold, parse_symbol }
 
 data Row { order: Text, ticker: Text, shares: HeldShares }
 Row is csv.Csv { is_saved = true }
@@ -16,13 +16,15 @@ pub fn parse(contents: [u8]) -> List<Hold> {
   }
 
   while reader.next() {
-    Row { order, ticker, shares } = reader.decode<Row>()
+    row = reader.decode<Row>()
+    order = parse_symbol(row.order) else fail error.other("line {reader.line}: order is blank")
+    ticker = parse_symbol(row.ticker) else fail error.other("line {reader.line}: ticker is blank")
     if orders.has(order) {
       fail error.other("line {reader.line}: order {order} is there twice")
     }
 
     orders.add(order)
-    holds.push(Hold { order, ticker, shares })
+    holds.push(Hold { order, ticker, shares: row.shares })
   }
 
   holds

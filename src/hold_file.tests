@@ -1,3 +1,5 @@
+import ./book
+
 fn problem(text: Str) -> Text {
   _ = parse(text) catch e { return "{e}" }
   "none"
@@ -9,7 +11,9 @@ test "the file is plain CSV" {
     == "order,ticker,shares\n\"A,1\",F,1200\n"
 }
 
-test "any holds read back as they were written" (by_order: Map<Text, (Text, HeldShares)>) {
+test "any holds read back as they were written" (
+  by_order: Map<book.Symbol, (book.Symbol, HeldShares)>,
+) {
   holds = by_order.map((order, (ticker, shares)) => Hold { order, ticker, shares })
   expect parse(encode(holds)) == holds
 }
@@ -20,3 +24,15 @@ test "a damaged file is refused, and isn't taken for one with fewer holds" {
   expect problem("order,ticker,shares\nA,F,1\nA,GM,2\n") == "line 3: order A is there twice"
   expect problem("order,ticker,shares\nA,F{each("", ",0", ",x")}\n").contains("line 2")
 }
+
+test "orders and tickers are trimmed, and can't be blank" {
+  space = each(" ", "\t", "\u{a0}")
+  first_line = "order,ticker,shares\n"
+  expect parse("{first_line}{space}A 1{space},{space}BRK B{space},5\n")
+    == [Hold { order: "A 1", ticker: "BRK B", shares: 5 }]
+  expect problem("{first_line}A,F,1\nA{space},GM,2\n") == "line 3: order A is there twice"
+  expect problem("{first_line}{space},F,1\n") == "line 2: order is blank"
+  expect problem("{first_line}A,{space},1\n") == "line 2: ticker is blank"
+}
+
+test "no row makes the reader panic" (row: Text) { _ = problem("order,ticker,shares\n{row},1\n") }
