@@ -1,7 +1,9 @@
 // These tests run the real main on a fake terminal. Time is simulated, so waiting takes no time.
 import sockets { FakeSignals }
 import system { FakeEnv, FakeLog, FakeStdin, FakeStdout }
+import tasks
 import unix { FakeTerminal }
+import extra/tui
 import ./samples
 
 with Env = FakeEnv { vars: Map(), arguments: ["approvals.csv", "holds.csv"] },
@@ -67,4 +69,35 @@ test "it won't use the approval file for holds" {
   run_as_written()
   Env.arguments = ["approvals.csv", "approvals.csv"]
   expect main() == 1 and Fs.files["approvals.csv"] == samples.approvals
+}
+
+// Returns what a terminal would be showing by now.
+fn screen() -> Text {
+  var pane = tui.Pane.new(80, 24, 0)
+  _ = pane.push(Stdout.out)
+  pane.frame(0).text()
+}
+
+test "a release that fails again behind a stuck picker says so again" {
+  run_as_written()
+  Fs.write_file("holds.csv", "order,ticker,shares\nA,AAPL,5\n")
+
+  // The tries give up at 5 and 9 seconds.
+  Stdin.after(2s, "\t\t\ry")
+  Stdin.after(6s, "\ry")
+  Stdin.after(20s, "\x11")
+  _ = tasks.all(
+    () => main(),
+    () => {
+      _ = tasks.sleep(1s)
+      io.update("holds.csv", contents => {
+        _ = tasks.sleep(9s)
+        copy (contents else panic("it was written above"))
+      })
+
+      expect screen().contains("Can't save the holds")
+      _ = tasks.sleep(4s)
+      expect screen().contains("Can't save the holds")
+    },
+  )
 }
