@@ -2,7 +2,7 @@ import clock { FakeClock }
 import sim
 import system { FakeDisk, FakeLog }
 import tasks
-import ./samples { at, header, id_of }
+import ./samples { at, header, id_of, take_a_turn }
 
 with Clock = FakeClock { ms: at("10:00:00").ms() },
   Fs, Disk, FileInfo, FileControl = samples.disk(),
@@ -184,14 +184,6 @@ test "a save that fails once the file is replaced is reported, and a reload show
   expect desk.place(tesla("A", 100)) fails FileProblem { .. }
   desk.refresh()
   expect desk.book.all_holds() == [tesla("A", 100)] and desk.usable("TSLA") == 200
-}
-
-// Keeps the holds file busy, as another picker does while it saves to a slow disk.
-fn take_a_turn(time: Duration) {
-  io.update("holds.csv", contents => {
-    _ = tasks.sleep(time)
-    copy (contents else panic("a desk has been opened"))
-  })
 }
 
 // Runs `action` a second after another picker began a turn, which has `wait` left to go.

@@ -4,7 +4,7 @@ import system { FakeEnv, FakeLog, FakeStdin, FakeStdout }
 import tasks
 import unix { FakeTerminal }
 import extra/tui
-import ./samples
+import ./samples { take_a_turn }
 
 with Env = FakeEnv { vars: Map(), arguments: ["approvals.csv", "holds.csv"] },
   Fs, Disk, FileInfo, FileControl = samples.disk(),
@@ -90,14 +90,35 @@ test "a release that fails again behind a stuck picker says so again" {
     () => main(),
     () => {
       _ = tasks.sleep(1s)
-      io.update("holds.csv", contents => {
-        _ = tasks.sleep(9s)
-        copy (contents else panic("it was written above"))
-      })
-
+      take_a_turn(9s)
       expect screen().contains("Can't save the holds")
       _ = tasks.sleep(4s)
       expect screen().contains("Can't save the holds")
+    },
+  )
+}
+
+test "every notice gets its 6 seconds, whatever came before it and however long it took" {
+  run_as_written()
+  (gap, is_stuck, is_repeat) = (each(1s, 3s, 5s, 7s), each(false, true), each(false, true))
+  Fs.write_file("holds.csv", "order,ticker,shares\nA,AAPL,5\n")
+  wait = if is_stuck { 3s } else { 0s }
+  last_key = 2s + gap + if is_repeat { wait } else { 0s }
+  Stdin.after(2s, if is_repeat { "\t\t\ry" } else { "\t\t\x12" })
+  Stdin.after(last_key, "\ry")
+  Stdin.after(last_key + 10s, "\x11")
+  _ = tasks.all(
+    () => main(),
+    () => {
+      _ = tasks.sleep(1s)
+      Fs.free_bytes = 0
+      if is_stuck { take_a_turn(last_key + wait) } else { _ = tasks.sleep(last_key) }
+
+      // It's now a second since the last release failed.
+      _ = tasks.sleep(4800ms)
+      expect screen().contains("Can't save the holds")
+      _ = tasks.sleep(400ms)
+      expect not screen().contains("Can't save the holds")
     },
   )
 }

@@ -1,6 +1,8 @@
 // Sample data for the other tests.
 import idmap { Id }
+import io
 import system { FakeDisk }
+import tasks
 import time
 import ./approval_file
 import ./book { Book, Security }
@@ -35,4 +37,12 @@ pub fn disk() -> FakeDisk {
   var disk = FakeDisk.new()
   disk.write_file("approvals.csv", approvals)
   disk
+}
+
+// Keeps the holds file busy, as another picker does while it saves to a slow disk.
+pub fn take_a_turn(time: Duration) {
+  io.update("holds.csv", contents => {
+    _ = tasks.sleep(time)
+    copy (contents else panic("a desk has been opened"))
+  })
 }
