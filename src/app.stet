@@ -14,6 +14,11 @@ pub data HoldForm {
   problem: Text = "",
 }
 
+const notice_time = 6s
+
+// What the last action came to, and when it was over.
+data Notice { text: Text, posted: MonotonicTime }
+
 pub data App {
   desk: Desk,
   zone: Zone,
@@ -29,7 +34,7 @@ pub data App {
   form: HoldForm? = none,
   // The hold that the trader is being asked about.
   releasing: Hold? = none,
-  notice: Text = "",
+  notice: Notice? = none,
 }
 
 pub fn App.new(take desk: Desk, take zone: Zone) -> App {
@@ -39,6 +44,14 @@ pub fn App.new(take desk: Desk, take zone: Zone) -> App {
 }
 
 pub fn App.selected_security(self) -> Id<Security>? { @matches.get(@selected) }
+
+fn App.notify(edit self, take text: Text) { @notice = Notice { text, posted: Clock.monotonic() } }
+
+// Returns the last notice, until it has had its time.
+pub fn App.current_notice(self) -> Text? {
+  notice = try @notice
+  if Clock.monotonic() - notice.posted < notice_time { notice.text } else { none }
+}
 
 fn App.rank(edit self) {
   @matches = Search.new(@typed).rank(@desk.book)
@@ -67,7 +80,11 @@ pub fn App.refresh(edit self) {
 
 pub fn App.reload(edit self) {
   @refresh()
-  @notice = if @desk.problem() is none { "Approvals and holds are up to date." } else { "" }
+  if @desk.problem() is none {
+    @notify("Approvals and holds are up to date.")
+  } else {
+    @notice = none
+  }
 }
 
 pub fn App.select(edit self, row: Size) {
@@ -107,22 +124,22 @@ pub fn App.submit_form(edit self) {
   }
 
   @form = none
-  @notice = "Held {wording.hold(hold)}."
+  @notify("Held {wording.hold(hold)}.")
   @refresh()
 }
 
 pub fn App.confirm_release(edit self) {
   asked = @releasing.take() else return
   @desk.release(asked) catch e {
-    @notice = match e {
+    @notify(match e {
       Refusal(refusal) => wording.refusal(refusal)
       FileProblem(problem) => problem.message
-    }
+    })
 
     return @refresh()
   }
 
-  @notice = "Released {wording.hold(asked)}."
+  @notify("Released {wording.hold(asked)}.")
   @refresh()
 }
 

@@ -8,10 +8,9 @@ import ./dialogs
 import ./search { Search }
 import ./wording
 
-// How often the screen is worked out again, so that an approval drops out as it expires.
+// How often the screen is worked out again, so that an approval or a notice goes on time.
 const tick = 100ms
 const refresh_interval = 1s
-const notice_time = 6s
 
 const muted = Style { dim: true }
 const matched = Style { color: :yellow, bold: true }
@@ -53,7 +52,7 @@ pub fn show(edit app: App) {
     })
   }
 
-  status(edit app)
+  status(app)
   if ui.is_pressed(:escape, help: "new search") {
     app.typed.clear()
     ui.focus("search")
@@ -66,25 +65,20 @@ pub fn show(edit app: App) {
   dialogs.release_question(edit app)
 }
 
-fn status(edit app: App) {
+fn status(app: App) {
   if app.desk.problem() is some(problem) {
     ui.text("Figures may be out of date, and new holds are refused. {problem}", style: alarming)
   }
 
-  if app.notice.is_empty() {
-    hint = if ui.has_focus("search") {
-      "Up and Down select. Enter places a hold. To release one, Tab to it."
-    } else {
-      "Up and Down select. Tab goes to the next panel."
-    }
+  if app.current_notice() is some(notice) { return ui.text(notice, style: Style { bold: true }) }
 
-    return ui.label(hint, style: muted)
+  hint = if ui.has_focus("search") {
+    "Up and Down select. Enter places a hold. To release one, Tab to it."
+  } else {
+    "Up and Down select. Tab goes to the next panel."
   }
 
-  ui.text(app.notice, style: Style { bold: true })
-
-  // The timer is named after the notice, so a new one gets its full time.
-  if ui.after(app.notice, notice_time) { app.notice.clear() }
+  ui.label(hint, style: muted)
 }
 
 fn search_panel(edit app: App, now: Moment) {

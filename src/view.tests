@@ -1,6 +1,7 @@
 // A Session runs the view with no terminal.
 import clock { FakeClock }
 import system { FakeLog }
+import tasks
 import zone { Zone }
 import ./book
 import ./desk { Desk }
@@ -42,8 +43,10 @@ fn Picker.idle(edit self, time: Duration) -> Text {
   screen
 }
 
+// Moves the time of day, the monotonic clock and the view's timers.
 fn Picker.pass(edit self, time: Duration) {
   Clock.ms += time.ms()
+  _ = tasks.sleep(time)
   @session.advance(time)
 }
 
