@@ -23,6 +23,13 @@ test "a name is found by its own spelling, and by its plain letters" {
   expect tickers(book, each("Ørsted", "ørsted", "orsted")) == "DNNGY"
 }
 
+test "any kind of space separates words, and is ignored at the ends" {
+  space = each(" ", "\t", "\u{a0}", "\u{3000}")
+  book = book_with(["AGM,Federal Agricultural", "F,Ford Motor"])
+  expect tickers(book, "{space}F{space}") == "F AGM"
+  expect tickers(book, "ford{space}motor") == "F"
+}
+
 test "with nothing typed, everything is listed in ticker order" {
   expect tickers(book_of(samples.approvals), each("", " ")) == "AAPL MSFT TSLA"
 }

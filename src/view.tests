@@ -140,6 +140,11 @@ test "a hold goes on the security that was typed, and is saved" {
   expect Fs.files["holds.csv"] == "order,ticker,shares\nORD-1,TSLA,120\n"
 }
 
+test "cells that are pasted with no-break spaces place a hold" {
+  var picker = Picker.start()
+  expect picker.press("TSLA\u{a0}\rA\u{a0}\r120\u{a0}\r").contains("Held 120 TSLA for order A.")
+}
+
 test "a refused hold says why, and can be corrected" {
   var picker = Picker.start()
   expect picker.press("tsla\r\r\r").contains("Type the order's ID.")
