@@ -1,5 +1,6 @@
 // The state of the interface, and what the trader can do to it.
 import idmap { Id }
+import unicode
 import zone { Zone }
 import ./book { HeldShares, Hold, Refusal, Security, parse_symbol }
 import ./desk { Desk, FileProblem }
@@ -108,7 +109,7 @@ pub fn App.submit_form(edit self) {
     return
   }
 
-  shares = parse_shares(form.shares.trim()) else {
+  shares = parse_shares(unicode.trim(form.shares)) else {
     form.problem = "Shares must be a whole number, 1 or more."
     return
   }

@@ -2,6 +2,7 @@
 import csv
 import error
 import time
+import unicode
 import ./book { Approval, Listing, Security, Shares, Symbol, parse_symbol }
 
 const columns = ["ticker", "issuer", "lender", "shares", "expires"]
@@ -10,7 +11,7 @@ const columns = ["ticker", "issuer", "lender", "shares", "expires"]
 pub fn parse(contents: [u8]) -> List<Listing> {
   text = contents.utf8() else fail error.other("it isn't UTF-8 text")
   var reader = csv.named_reader(text, ','), listings = List<Listing>()
-  reader.rename_columns(name => name.trim().lower_ascii())
+  reader.rename_columns(name => unicode.trim(name).lower_ascii())
   for column in columns {
     if not reader.names.has(column) { fail error.other("it has no column named {column}") }
   }

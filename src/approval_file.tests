@@ -16,6 +16,10 @@ test "columns are found by name, as a spreadsheet writes them" {
   ]
 }
 
+test "a heading is trimmed like any other cell" {
+  expect parse(header.replace(",", "\u{a0},")).is_empty()
+}
+
 test "a header alone has no approvals, but an empty file is refused" {
   expect parse(header).is_empty()
   expect problem("") == "it has no column named ticker"

@@ -15,7 +15,7 @@ data Match { id: Id<Security>, quality: Quality, ticker: Text }
 
 pub fn Search.new(text: Str) -> Search {
   // Tickers are typed in capitals, which fuzzy would take as a wish to match case.
-  typed = unicode.lower(text.trim())
+  typed = unicode.lower(unicode.words(text).join(" "))
   Search { folded: text_search.fold(typed), query: fuzzy.query(without_slashes(typed)) }
 }
 
