@@ -140,6 +140,17 @@ test "a hold goes on the security that was typed, and is saved" {
   expect Fs.files["holds.csv"] == "order,ticker,shares\nORD-1,TSLA,120\n"
 }
 
+test "a hold goes on the ticker that was typed, and not on one that differs in case" {
+  Fs.write_file(
+    "approvals.csv",
+    samples.header
+      + "TPC,Tutor Perini,Elm,9,2027-01-08T00:00:00Z\nTpC,AT&T,Elm,9,2027-01-08T00:00:00Z\n",
+  )
+  ticker = each("TPC", "TpC")
+  var picker = Picker.start()
+  expect picker.press("{ticker}\rA\r5\r").contains("Held 5 {ticker} for order A.")
+}
+
 test "cells that are pasted with no-break spaces place a hold" {
   var picker = Picker.start()
   expect picker.press("TSLA\u{a0}\rA\u{a0}\r120\u{a0}\r").contains("Held 120 TSLA for order A.")
