@@ -5,8 +5,8 @@ import unicode
 import extra/fuzzy
 import ./book { Book, Security }
 
-// `folded` is what was typed, in lower case and without accents.
-pub type Search { folded: Text, query: fuzzy.Query }
+// `exact` is what was typed, and `folded` is that in lower case and without accents.
+pub type Search { exact: Text, folded: Text, query: fuzzy.Query }
 
 // How well a security matches. Higher is better.
 type Quality = (Int, Int)
@@ -14,9 +14,15 @@ type Quality = (Int, Int)
 data Match { id: Id<Security>, quality: Quality, ticker: Text }
 
 pub fn Search.new(text: Str) -> Search {
+  claim result.exact == unicode.trim(text)
+
   // Tickers are typed in capitals, which fuzzy would take as a wish to match case.
   typed = unicode.lower(unicode.words(text).join(" "))
-  Search { folded: text_search.fold(typed), query: fuzzy.query(without_slashes(typed)) }
+  Search {
+    exact: unicode.trim(text),
+    folded: text_search.fold(typed),
+    query: fuzzy.query(without_slashes(typed)),
+  }
 }
 
 // fuzzy favors what follows a slash, as in a path, which would rank "Novo Nordisk A/S" too low.
@@ -59,6 +65,9 @@ pub fn Search.rank(self, book: Book) -> List<Id<Security>> {
     result.has(id)
       == (book.securities.get(id) is some(it) and book.is_listed(id) and @quality(it) is not none)
   }
+
+  // Enter acts on the first, so a trader who types a ticker exactly has to get that security.
+  claim if book.securities.find(@exact) is some(id) and book.is_listed(id) { result.first() == id }
 
   claim every j in 0..result.size {
     every i in 0..j {
