@@ -30,8 +30,9 @@
 - Tickers and order IDs are trimmed, and their case matters, since TpC and TPC are different
   securities. Ticker order is by character code.
 - A search ignores case and accents, and its words all have to match the ticker or all match the
-  name. The better of the two scores counts, and a whole ticker beats every other match. Whole
-  tickers match equally well, so typing TpC or TPC lists TPC first.
+  name. The better of the two scores counts, and a whole ticker beats every other match. The ticker
+  that's typed letter for letter is first, and other whole tickers match equally well. So typing TpC
+  lists TpC first, and typing TPC or tpc lists TPC first.
 - If a ticker's rows spell its issuer differently, the first is used.
 - A security that has left the approval file is listed for as long as it has a hold. After a restart
   it has no issuer's name.

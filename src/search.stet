@@ -32,17 +32,22 @@ fn Search.score(self, name: Str) -> Int? { @query.score(without_slashes(name)) }
 
 // Returns the better of the ticker's and the issuer's scores, or none if neither matches. A whole
 // ticker beats any score, since F scores no better on "F" than on every name that starts with one.
-// It has no score of its own, since fuzzy would put TpC above TPC.
+// It has no score of its own, since fuzzy would put TpC above TPC. The ticker that was typed letter
+// for letter beats even that, since those two are different securities.
 fn Search.quality(self, security: Security) -> Quality? {
   spec scores = [@score(security.ticker), @score(security.issuer)]
-  claim (result is none) == scores.all(it => it is none)
+  claim (result is none) == (security.ticker != @exact and scores.all(it => it is none))
   claim if result is some((tier, best)) {
-    if text_search.fold(security.ticker) == @folded {
+    if security.ticker == @exact {
+      (tier, best) == (2, 0)
+    } else if text_search.fold(security.ticker) == @folded {
       (tier, best) == (1, 0)
     } else {
       tier == 0 and scores.has(some(best)) and every it in scores { (it else best) <= best }
     }
   }
+
+  if security.ticker == @exact { return (2, 0) }
 
   by_ticker = @score(security.ticker)
   by_issuer = @score(security.issuer)

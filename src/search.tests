@@ -52,6 +52,12 @@ test "whole tickers that differ only in case are in ticker order" {
   expect tickers(book, each("TPC", "tpc")) == "TPC TpC"
 }
 
+test "a ticker that's typed letter for letter comes before the other whole ones" {
+  book = book_with(["TpC,AT&T Series C", "TPC,Tutor Perini", "OB,Outbrain", "ÖB,Zeta"])
+  expect tickers(book, each("TpC", " TpC ")) == "TpC TPC"
+  expect tickers(book, "ÖB") == "ÖB OB" and tickers(book, each("OB", "öb")) == "OB ÖB"
+}
+
 test "the better of the ticker's and the issuer's scores counts" {
   // BANKZ has the word in its ticker and ZBXAXNXK in its name, and each scatters it in the other.
   book = book_with(["AAA,Big Anchor Ink", "BANKZ,Abracadabra Trunk", "ZBXAXNXK,Bank One"])
