@@ -96,8 +96,21 @@ pub fn Book.holds_of(self, security: Id<Security>) -> List<Hold> {
     }
   }
 
+  claim every j in 0..result.size {
+    every i in 0..j { result[i].order < result[j].order }
+  }
+
   proof holds_are_filed(self)
-  @hold_links.members_of(security).map(id => @holds.at(id)).sorted_by(it => it.order[..])
+  ids = @hold_links.members_of(security)
+  prove has_no_repeats(ids)
+  prove every id in ids { @holds.find(@holds.name_of(id)) == id }
+  prove every id in ids { @holds.at(id).order == @holds.name_of(id) }
+  holds = ids.map(id => @holds.at(id))
+  prove every j in 0..holds.size {
+    every i in 0..j { holds[i].order != holds[j].order }
+  }
+
+  holds.sorted_by(it => it.order[..])
 }
 
 pub fn Book.all_holds(self) -> [Hold] { @holds.by_id.values }

@@ -43,11 +43,18 @@ pub type Desk {
   claim if @approvals.seen is some(seen) and @approvals.problem is none {
     approval_file.parse(seen.value) == @book.listings
   }
+  claim every method {
+    @approvals.path == old @approvals.path and @holds.path == old @holds.path
+  }
 
 // Loads both files, and creates the holds file if it's missing.
 pub fn Desk.open(take approvals_path: Path, take holds_path: Path) -> Desk {
   claim never uses files except [files.read, io.update]
   claim io.update.calls.size <= 1
+  claim before io.update(path, _, _, _) { path == holds_path }
+  claim if succeeds {
+    result.approvals.path == approvals_path and result.holds.path == holds_path
+  }
 
   var desk = Desk { approvals: Source { path: approvals_path }, holds: Source { path: holds_path } }
   desk.follow_approvals()
@@ -120,6 +127,7 @@ pub fn Desk.place(edit self, hold: Hold) {
 
   claim never uses files except [files.read, io.update]
   claim io.update.calls.size <= 1
+  claim before io.update(path, _, _, _) { path == old @holds.path }
   claim if succeeds { io.update returned _ }
   claim if fails { identical(@book, old @book) }
 
@@ -140,6 +148,7 @@ pub fn Desk.release(edit self, hold: Hold) {
 
   claim never uses files except [files.read, io.update]
   claim io.update.calls.size <= 1
+  claim before io.update(path, _, _, _) { path == old @holds.path }
   claim if succeeds { io.update returned _ }
   claim if fails { identical(@book, old @book) }
 

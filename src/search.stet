@@ -80,7 +80,7 @@ pub fn Search.rank(self, book: Book) -> List<Id<Security>> {
       @quality(earlier) is some(a)
         and @quality(later) is some(b)
         and a >= b
-        and (a != b or earlier.ticker <= later.ticker)
+        and (a != b or earlier.ticker < later.ticker)
     }
   }
 
@@ -88,6 +88,10 @@ pub fn Search.rank(self, book: Book) -> List<Id<Security>> {
   ids = book.securities.by_id.ids()
   for at, id in ids {
     invariant every it in matches { @describes(book, it) }
+    invariant every j in 0..matches.size {
+      ids[..at].has(matches[j].id) and every i in 0..j { matches[i].id != matches[j].id }
+    }
+
     invariant every done in ids[..at] {
       if book.is_listed(done) and @quality(book.securities.at(done)) is not none {
         any it in matches { it.id == done }
