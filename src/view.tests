@@ -3,6 +3,7 @@ import clock { FakeClock }
 import system { FakeLog }
 import tasks
 import zone { Zone }
+import extra/tui { Frame }
 import ./book
 import ./desk { Desk }
 import ./hold_file
@@ -21,12 +22,15 @@ fn Picker.start() -> Picker {
   }
 }
 
+fn Picker.draw(edit self) -> Frame {
+  edit app = @app
+  @session.render((edit provider) => with ui.View = edit provider { show(edit app) })
+}
+
 // Types the keys, and returns the screen's words, with one space between those on a line.
 fn Picker.press(edit self, keys: Str) -> Text {
   @session.send_keys(keys)
-  edit app = @app
-  frame = @session.render((edit provider) => with ui.View = edit provider { show(edit app) })
-  frame.text().lines().map(line => line.replace("│", " ").words().list().join(" ")).join("\n")
+  @draw().text().lines().map(line => line.replace("│", " ").words().list().join(" ")).join("\n")
 }
 
 // Lets time pass with no keys, and returns the last screen. As in the real loop, a new one is drawn
@@ -103,6 +107,21 @@ test "each hold is shown with its own shares, and so is a shortfall of one share
     and screen.contains(" B 4,001\n")
     and not screen.contains("C 7")
   expect screen.contains("\n1 not covered\n")
+}
+
+test "held shares are red only when they aren't covered" {
+  shares = each(300, 301)
+  Fs.write_file("holds.csv", "order,ticker,shares\nA,TSLA,{shares}\n")
+  var picker = Picker.start()
+  red = picker.draw().runs().flat_map(line => line.filter(it => it.style == alarming))
+  expect red.map(it => it.text.trim()).join(" ") == if shares == 301 { "301" } else { "" }
+}
+
+test "a grant brings the list up to date with the files that it read" {
+  var picker = Picker.start()
+  _ = picker.press("\rA\r10")
+  Fs.write_file("approvals.csv", "{samples.approvals}AMD,AMD Inc.,Elm,40,2027-01-08T00:00:00Z\n")
+  expect picker.press("\r").contains("AMD AMD Inc. 40 0 40")
 }
 
 test "a hold on a security that was never approved is listed with no issuer" {
@@ -280,6 +299,14 @@ test "a release that can't be saved says so, and keeps the hold" {
   Fs.free_bytes = 0
   screen = picker.press("\t\t\ry")
   expect screen.contains("Can't save the holds") and screen.contains("Apple Inc. 7,000 1,000 6,000")
+}
+
+test "a release that fails once the file is replaced says so, and the screen shows the file" {
+  var picker = Picker.start()
+  _ = picker.press("\rA\r1000\r")
+  Fs.syncs_before_failure = 1  // The new file is synced, but not its folder.
+  screen = picker.press("\t\t\ry")
+  expect screen.contains("Can't save the holds") and screen.contains("Apple Inc. 7,000 0 7,000")
 }
 
 test "a changed file is loaded by itself, and the selection stays on its security" {
