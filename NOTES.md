@@ -13,6 +13,19 @@
   approval, so new holds are refused until it's mended. The last good figures stay on the screen
   with a warning, and releases still work.
 - **Are two identical rows one approval or two?** Rows have no ID, so both count.
+- **Should a picker create a missing holds file?** It does at the start. So if the file is deleted
+  during the day and anyone starts a picker, every running one drops its holds with no warning,
+  against rule 5. A mistyped path starts with no holds too. The alternative is to refuse a missing
+  file, and create one only when asked.
+- **Can the files be trusted to be whole?** Neither has an end mark, so one that's cut short is used
+  if what's left can be read. A hold of 900 may read as 9, and an expiry at +05:30 as one at +05.
+  Pickers replace the holds file whole, and the desk should do so with both. The alternative is to
+  require a last line with a row count.
+- **What should a save that fails at its very end say?** The picker says that it can't save, though
+  the change is in the file and on the screen. It could say that the change was made, but may not
+  survive a power cut.
+- **Should setting the computer's clock back revive an expired approval?** It does. Going by the
+  latest time seen would stop that, but a clock that was briefly ahead would then expire good ones.
 
 ## Rules that must always hold
 1. An approval never counts once its expiry is at or before the current time.
@@ -27,8 +40,8 @@
 - A hold is against a security's total, and not one lender. Held shares beyond the unexpired
   approvals are shown as "not covered".
 - An order has one hold across all securities. It's released whole, by any trader.
-- Tickers and order IDs are trimmed, and their case matters, since TpC and TPC are different
-  securities. Ticker order is by character code.
+- Tickers and order IDs are trimmed, in the holds file too, where a blank one counts as damage. Their
+  case matters, since TpC and TPC are different securities. Ticker order is by character code.
 - A search ignores case and accents, and its words all have to match the ticker or all match the
   name. The better of the two scores counts, and a whole ticker beats every other match. The ticker
   that's typed letter for letter is first, and other whole tickers match equally well. So typing TpC
@@ -41,8 +54,9 @@
 - A bad file at the start ends the program with exit code 1.
 - A hold or a release counts only once it's saved. Both are refused while the holds file is damaged
   or has gone, or if another picker keeps it busy for 3 seconds.
-- If the disk fails at the very end of a save, the picker says that it can't save, though the change
-  is in the file. The screen then shows what the file holds.
-- Time is the computer's clock, so setting that back revives an expired approval. The screen catches
-  up with an expiry within a tenth of a second, and a hold is judged at the instant that it's placed.
-  That's after any wait for another picker, by the approval file and the time as they are then.
+- The selected security and hold stay selected as others come and go. If the hold goes, the next one
+  is selected, or else the last. If the security goes, the best match is.
+- The outcome of a hold, a release or a reload is shown for 6 seconds from when it's known.
+- The screen catches up with an expiry within a tenth of a second, and a hold is judged at the
+  instant that it's placed. That's after any wait for another picker, by the approval file and the
+  time as they are then.
