@@ -1,4 +1,5 @@
 // These tests run the real main on a fake terminal. Time is simulated, so waiting takes no time.
+import io
 import sockets { FakeSignals }
 import system { FakeEnv, FakeLog, FakeStdin, FakeStdout }
 import tasks
@@ -50,6 +51,15 @@ test "it says so if there's no terminal" {
 test "it won't start on a bad approval file" {
   Fs.write_file("approvals.csv", "shopping list")
   expect main() == 1 and Log.lines.any(line => line.contains("no column named ticker"))
+}
+
+test "it won't start on a holds file whose name is mistyped, and creates nothing" {
+  run_as_written()
+  name = each("hold.csv", "desk/holds.csv", "approvals.csv/holds.csv")
+  Env.arguments = ["approvals.csv", name]
+  Stdin.after(1s, "\x11")
+  expect main() == 1 and io.list_names(".") == ["approvals.csv", "holds.csv"]
+  expect Log.lines.any(line => line.contains(name) and line.contains("--new-holds"))
 }
 
 test "a hold is still there after SIGTERM and a restart, and can be released" {

@@ -18,6 +18,10 @@ pub const approvals = """
 
   """
 
+pub const thousand_tesla = "{header}TSLA,Tesla Inc.,Elm,1000,2099-01-01T00:00:00Z\n"
+
+pub const no_holds = "order,ticker,shares\n"
+
 // Returns a time on the day of the samples, such as "10:00:00".
 pub fn at(time_of_day: Str) -> Moment {
   time.parse("2027-01-07T{time_of_day}Z") else panic("that isn't a time")
@@ -36,6 +40,7 @@ pub fn id_of(book: Book, ticker: Str) -> Id<Security> {
 pub fn disk() -> FakeDisk {
   var disk = FakeDisk.new()
   disk.write_file("approvals.csv", approvals)
+  disk.write_file("holds.csv", no_holds)
   disk
 }
 
@@ -43,6 +48,6 @@ pub fn disk() -> FakeDisk {
 pub fn take_a_turn(time: Duration) {
   io.update("holds.csv", contents => {
     _ = tasks.sleep(time)
-    copy (contents else panic("a desk has been opened"))
+    copy (contents else panic("the sample disk has a holds file"))
   })
 }

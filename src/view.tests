@@ -1,5 +1,6 @@
 // A Session runs the view with no terminal.
 import clock { FakeClock }
+import io
 import system { FakeLog }
 import tasks
 import zone { Zone }
@@ -364,6 +365,25 @@ test "Ctrl-R says that all is up to date only if it is" {
   Fs.write_file(each("approvals.csv", "holds.csv"), "shopping list")
   screen = picker.press("\x12")
   expect screen.contains("Figures may be out of date") and not screen.contains("are up to date")
+}
+
+test "a second picker's start doesn't wipe out the holds of a file that was deleted" {
+  Fs.write_file("approvals.csv", samples.thousand_tesla)
+  var picker = Picker.start()
+  _ = picker.press("\rA\r900\r")
+  backup = io.read("holds.csv")
+  io.remove("holds.csv")
+  expect Picker.start() fails desk.FileProblem { .. }
+
+  screen = picker.idle(1s)
+  expect screen.contains("Tesla Inc. 1,000 900 100") and screen.contains("Can't load the holds")
+  expect picker.press("\rB\r1\r").contains("Can't save the holds") and not io.exists("holds.csv")
+  _ = picker.press(escape)
+
+  io.save("holds.csv", backup)
+  expect not picker.idle(1s).contains("Can't load the holds")
+  expect picker.press("\rB\r101\r").contains("Not enough shares: 100 usable.")
+  expect picker.press("\x7f0\r").contains("Held 100 TSLA for order B.")
 }
 
 type Action = letter | digit | enter | tab | down | escape | yes | place
