@@ -61,7 +61,8 @@ pub fn Desk.open(take approvals_path: Path, take holds_path: Path) -> Desk {
   if desk.problem() is some(message) { fail FileProblem { message } }
 
   io.update(desk.holds.path, wait: max_wait, contents => {
-    claim if contents is some(saved) { result == saved }
+    // It only ever hands back a file that's there, as it is.
+    claim if succeeds { contents is some(saved) and result == saved }
 
     if contents is some(saved) { copy saved } else { hold_file.encode([]) }
   }) catch e {

@@ -77,6 +77,26 @@ test "a holds file that's damaged or gone is never started afresh under a runnin
   expect not io.exists("holds.csv")
 }
 
+test "a start leaves every file as it was, and needs the holds file to be there" (
+  contents: List<u8>?,
+  has_heading: Bool,
+) {
+  io.remove("holds.csv")
+  if contents is some(rest) {
+    io.save("holds.csv", concat([if has_heading { samples.no_holds } else { "" }, rest]))
+  }
+
+  before = copy Fs.files
+  has_started = {
+    _ = open_desk()
+    true
+  } catch _ {
+    false
+  }
+
+  expect Fs.files == before and not (has_started and contents is none)
+}
+
 test "once the holds file is mended, a hold is granted with no need to reload" {
   var desk = open_desk()
   io.save("holds.csv", "shopping list")
