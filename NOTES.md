@@ -13,10 +13,6 @@
   approval, so new holds are refused until it's mended. The last good figures stay on the screen
   with a warning, and releases still work.
 - **Are two identical rows one approval or two?** Rows have no ID, so both count.
-- **Should a picker create a missing holds file?** It does at the start. So if the file is deleted
-  during the day and anyone starts a picker, every running one drops its holds with no warning,
-  against rule 5. A mistyped path starts with no holds too. The alternative is to refuse a missing
-  file, and create one only when asked.
 - **Can the files be trusted to be whole?** Neither has an end mark, so one that's cut short is used
   if what's left can be read. A hold of 900 may read as 9, and an expiry at +05:30 as one at +05.
   Pickers replace the holds file whole, and the desk should do so with both. The alternative is to
@@ -35,6 +31,8 @@
    the first question for a hold that's no longer covered.)
 5. A hold lasts until someone releases it, through reloads, expiries and restarts.
 6. Securities that match equally well are listed in ticker order.
+7. Starting a picker never changes a holds file that exists, and never creates one unless I asked
+   for that.
 
 ## Other rules
 - A hold is against a security's total, and not one lender. Held shares beyond the unexpired
@@ -51,7 +49,8 @@
   it has no issuer's name.
 - One bad row or blank cell refuses the whole approval file. An approval may be for 0 shares, but a
   hold is for at least 1.
-- A bad file at the start ends the program with exit code 1.
+- A bad or missing file at the start ends the program with exit code 1, and so does `--new-holds` if
+  the holds file exists. No holds file is created if the approval file is bad or missing.
 - A hold or a release counts only once it's saved. Both are refused while the holds file is damaged
   or has gone, or if another picker keeps it busy for 3 seconds.
 - The selected security and hold stay selected as others come and go. If the hold goes, the next one

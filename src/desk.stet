@@ -47,9 +47,22 @@ pub type Desk {
     @approvals.path == old @approvals.path and @holds.path == old @holds.path
   }
 
-// Loads both files, and creates the holds file if it's missing.
-pub fn Desk.open(take approvals_path: Path, take holds_path: Path) -> Desk {
-  claim never uses files except [files.read, io.update]
+// Loads both files. With `new_holds`, it creates the holds file, and fails if that's there already.
+pub fn Desk.open(
+  take approvals_path: Path,
+  take holds_path: Path,
+  new_holds: Bool = false,
+) -> Desk {
+  // It creates a file only if it was asked to and the approvals are good, and with no holds in it.
+  claim before io.save_new(path, contents, _) {
+    new_holds
+      and path == holds_path
+      and approval_file.parse returned _
+      and any hold_file.encode(holds) returned encoded { holds.is_empty() and encoded == contents }
+  }
+
+  claim if succeeds and new_holds { io.save_new returned _ }
+  claim never uses files except [files.read, io.save_new, io.update]
   claim io.update.calls.size <= 1
   claim before io.update(path, _, _, _) { path == holds_path }
   claim if succeeds {
@@ -60,18 +73,40 @@ pub fn Desk.open(take approvals_path: Path, take holds_path: Path) -> Desk {
   desk.follow_approvals()
   if desk.problem() is some(message) { fail FileProblem { message } }
 
-  io.update(desk.holds.path, wait: max_wait, contents => {
-    // It only ever hands back a file that's there, as it is.
-    claim if succeeds { contents is some(saved) and result == saved }
-
-    if contents is some(saved) { copy saved } else { hold_file.encode([]) }
-  }) catch e {
-    fail FileProblem { message: "Can't open the holds: {e}" }
-  }
-
+  if new_holds { create_holds(desk.holds.path) }
+  check_holds(desk.holds.path)
   desk.follow_holds()
   if desk.problem() is some(message) { fail FileProblem { message } }
   desk
+}
+
+fn create_holds(path: Path) {
+  io.save_new(path, hold_file.encode([]), wait: max_wait) catch e {
+    advice = if e.reason is :exists { ". To use it, start without --new-holds." } else { "" }
+    fail FileProblem { message: "Can't create the holds: {e}{advice}" }
+  }
+}
+
+// Fails unless the holds file is there, and this picker can take a turn at it.
+fn check_holds(path: Path) {
+  {
+    // A turn at a mistyped path would make a lock file there, or fail for some other reason.
+    if not io.exists(path) { fail io.error(path, :missing) }
+    io.update(path, wait: max_wait, contents => {
+      // It only ever hands back a file that's there, as it is.
+      claim if succeeds { contents is some(saved) and result == saved }
+
+      copy (contents else fail io.error(path, :missing))
+    })
+  } catch e {
+    advice = if e.reason is :missing {
+      ". Check the name, restore the file, or start a new one with --new-holds."
+    } else {
+      ""
+    }
+
+    fail FileProblem { message: "Can't open the holds: {e}{advice}" }
+  }
 }
 
 // Loads whichever files have changed. If one can't be used, the book keeps what it last held.

@@ -158,13 +158,11 @@ fn is_granted(hold: Hold) -> Bool {
 }
 
 test "of four traders who ask at once, three get the 300 shares" {
-  _ = open_desk()
   answers = tasks.map(["A", "B", "C", "D"], order => is_granted(tesla(order, 100)))
   expect answers.count(it => it) == 3 and open_desk().book.all_holds().size == 3
 }
 
 test "whatever fails, traders never hold too much, and no granted hold is lost" {
-  _ = open_desk()
   orders = ["A", "B", "C", "D"]
   answers = simulate(() => tasks.map(orders, order => is_granted(tesla(order, 100))))
   Disk.restart(Sim.below(9))
@@ -196,6 +194,48 @@ test "whatever fails, a hold is released once, and its shares go to one trader a
   expect not (done[0] or done[2]) or not saved.has(tesla("A", 100))
   expect not done[1] or saved.has(tesla("C", 100))
   expect not done[3] or saved.has(tesla("D", 100))
+}
+
+// Starts with a new holds file, and holds 100 shares in it.
+fn creates_and_holds(order: Str) -> Bool {
+  var desk = Desk.open("approvals.csv", "holds.csv", new_holds: true) catch _ { return false }
+  desk.place(tesla(order, 100)) catch _ { return false }
+  true
+}
+
+test "of three pickers that are asked at once for a new holds file, exactly one creates it" {
+  io.remove("holds.csv")
+  created = tasks.map(["A", "B", "C"], order => creates_and_holds(order))
+  expect created.count(it => it) == 1 and open_desk().book.all_holds().size == 1
+}
+
+test "whatever fails, a new holds file is whole, and never replaces another picker's" {
+  io.remove("holds.csv")
+  orders = ["A", "B", "C"]
+  answers = simulate(() => tasks.map(orders, order => creates_and_holds(order)))
+  Disk.restart(Sim.below(9))
+
+  saved = if io.exists("holds.csv") { hold_file.parse(Fs.files["holds.csv"]) } else { [] }
+  expect saved.size <= 1
+  for i, order in orders { expect not answers[i] or saved == [tesla(order, 100)] }
+}
+
+test "a picker that asks for a new holds file is told that it exists, even if it's busy" {
+  expect behind_another_picker(5s, () => {
+    _ = Desk.open("approvals.csv", "holds.csv", new_holds: true)
+  }) fails FileProblem {
+    message: "Can't create the holds: \"holds.csv\": it already exists. To use it, start without --new-holds.",
+  }
+}
+
+test "a running picker follows a holds file that's made anew" {
+  var desk = open_desk()
+  desk.place(tesla("A", 200))
+  io.remove("holds.csv")
+  desk.refresh()
+  expect creates_and_holds("B")
+  desk.refresh()
+  expect desk.problem() is none and desk.book.all_holds() == [tesla("B", 100)]
 }
 
 test "a save that fails once the file is replaced is reported, and a reload shows its hold" {

@@ -1,4 +1,4 @@
-// locate-picker APPROVALS HOLDS
+// locate-picker [--new-holds] APPROVALS HOLDS
 //
 // Shows the desk's securities and their located shares until the trader quits.
 import cli
@@ -15,10 +15,18 @@ import ./view
 // Nothing writes a file but these three, whose own claims say what they save.
 claim never uses files except [files.read, Desk.open, Desk.place, Desk.release]
 
+// A file is created only if the trader asked for that, and only by the name that they gave.
+claim before io.save_new(path, _, _) {
+  any cli.read<Options>(_, _, _, _, _) returned options {
+    options.new_holds and path == options.holds.path()
+  }
+}
+
 // Finds securities, and shows how many located shares are usable.
 data Options {
   approvals: cli.File,  // the desk's approval file
-  holds: cli.File,      // where holds are kept, which is created if it's missing
+  holds: cli.File,      // the file where holds are kept
+  new_holds: Bool,      // create HOLDS first, with no holds, and refuse to start if it exists
 }
 
 Options is cli.Cli { approvals as "APPROVALS", holds as "HOLDS" }
@@ -41,7 +49,11 @@ fn run_on_screen(edit app: App) -> ui.Ending {
 fn main() -> u8 {
   options = cli.read<Options>("locate-picker") catch e { return cli.report(e) }
   local_zone = zone.local(system.time_zone()) catch e { return io.report(1, "locate-picker: {e}") }
-  desk = Desk.open(options.approvals.path(), options.holds.path()) catch problem {
+  desk = Desk.open(
+    options.approvals.path(),
+    options.holds.path(),
+    options.new_holds,
+  ) catch problem {
     return io.report(1, "locate-picker: {system.unquoted_line(problem.message)}")
   }
 

@@ -59,7 +59,10 @@ test "it won't start on a holds file whose name is mistyped, and creates nothing
   Env.arguments = ["approvals.csv", name]
   Stdin.after(1s, "\x11")
   expect main() == 1 and io.list_names(".") == ["approvals.csv", "holds.csv"]
-  expect Log.lines.any(line => line.contains(name) and line.contains("--new-holds"))
+  expect Log.lines == [
+    "locate-picker: Can't open the holds: \"{name}\": no such file or folder. "
+      + "Check the name, restore the file, or start a new one with --new-holds.",
+  ]
 }
 
 test "a hold is still there after SIGTERM and a restart, and can be released" {
@@ -86,6 +89,51 @@ fn screen() -> Text {
   var pane = tui.Pane.new(80, 24, 0)
   _ = pane.push(Stdout.out)
   pane.frame(0).text()
+}
+
+// Runs the picker, types these keys and quits. Returns the words that it showed before the keys.
+fn first_screen(then: Str = "") -> Text {
+  Stdin.after(2s, "{then}\x11")
+  (code, shown) = tasks.all(
+    () => main(),
+    () => {
+      _ = tasks.sleep(1s)
+      screen()
+    },
+  )
+  expect code == 0
+  shown.words().list().join(" ")
+}
+
+test "the first start needs --new-holds, and the next has its holds" {
+  run_as_written()
+  Fs.write_file("approvals.csv", samples.thousand_tesla)
+  io.remove("holds.csv")
+  expect main() == 1 and not io.exists("holds.csv")
+  expect Log.lines.any(line => line.contains("holds.csv") and line.contains("--new-holds"))
+
+  Env.arguments = ["--new-holds", "approvals.csv", "holds.csv"]
+  expect first_screen(then: "\rA\r900\r").contains("Tesla Inc. 1,000 0 1,000")
+  Env.arguments = ["approvals.csv", "holds.csv"]
+  expect first_screen().contains("Tesla Inc. 1,000 900 100")
+}
+
+test "--new-holds refuses a file that exists, even empty or damaged, and leaves it as it is" {
+  run_as_written()
+  contents = each("{samples.no_holds}A,TSLA,900\n", samples.no_holds, "", "shopping list")
+  Fs.write_file("holds.csv", contents)
+  Env.arguments = ["--new-holds", "approvals.csv", "holds.csv"]
+  expect main() == 1 and Fs.files["holds.csv"] == contents
+  expect Log.lines.any(line => line.contains("holds.csv") and line.contains("exists"))
+}
+
+test "--new-holds creates nothing if the approval file is bad or missing" {
+  run_as_written()
+  io.remove("holds.csv")
+  Fs.write_file("approvals.csv", "{samples.thousand_tesla}F,Ford,Elm,lots,2099-01-01T00:00:00Z\n")
+  if each(true, false) { io.remove("approvals.csv") }
+  Env.arguments = ["--new-holds", "approvals.csv", "holds.csv"]
+  expect main() == 1 and not io.exists("holds.csv")
 }
 
 test "a release that fails again behind a stuck picker says so again" {
