@@ -136,6 +136,19 @@ test "--new-holds creates nothing if the approval file is bad or missing" {
   expect main() == 1 and not io.exists("holds.csv")
 }
 
+test "it won't start on a holds file whose last line is unfinished" {
+  run_as_written()
+  Fs.write_file("approvals.csv", samples.thousand_tesla)
+  cut = "{samples.no_holds}A,TSLA,9"
+  Fs.write_file("holds.csv", "{cut}{each("\n", "\r\n")}")
+  expect first_screen().contains("Tesla Inc. 1,000 9 991")
+
+  Fs.write_file("holds.csv", cut)
+  Stdin.after(1s, "\x11")
+  expect main() == 1 and Fs.files["holds.csv"] == cut
+  expect Log.lines.any(it => it.contains("last line is unfinished, so it may have been cut short"))
+}
+
 test "a release that fails again behind a stuck picker says so again" {
   run_as_written()
   Fs.write_file("holds.csv", "order,ticker,shares\nA,AAPL,5\n")

@@ -386,6 +386,22 @@ test "a second picker's start doesn't wipe out the holds of a file that was dele
   expect picker.press("\x7f0\r").contains("Held 100 TSLA for order B.")
 }
 
+test "a holds file that's cut short frees no shares, and isn't saved over" {
+  Fs.write_file("approvals.csv", samples.thousand_tesla)
+  var picker = Picker.start()
+  _ = picker.press("\rA\r900\r")
+  cut = "{samples.no_holds}A,TSLA,9"
+  Fs.write_file("holds.csv", cut)
+  screen = picker.idle(1s)
+  expect screen.contains("Tesla Inc. 1,000 900 100") and screen.contains("Can't load the holds")
+
+  expect picker.press("\rB\r1\r").contains("Can't save the holds")
+  expect not picker.press(escape).contains("Can't save the holds")
+  after = picker.press("\t\t\ry")
+  expect after.contains("Can't save the holds") and after.contains("Tesla Inc. 1,000 900 100")
+  expect Fs.files["holds.csv"] == cut
+}
+
 type Action = letter | digit | enter | tab | down | escape | yes | place
 
 table keys_for(action: Action) -> Str {
