@@ -206,6 +206,9 @@ fn Desk.change_holds(edit self, change: readonly fn(edit Desk) fails Refusal | F
         and result == encoded
     }
 
+    // A file that's cut in the middle of a line is never saved over.
+    claim if succeeds { contents is some(found) and found.last() == '\n' }
+
     // Starting afresh here would free the shares of every pending order.
     saved = contents else fail error.other("the file has gone")
     draft.book.replace_holds(hold_file.parse(saved))

@@ -18,6 +18,20 @@ test "any holds read back as they were written" (
   expect parse(encode(holds)) == holds
 }
 
+test "wherever a file is cut, it's refused unless what's left is whole rows" (
+  by_order: Map<book.Symbol, (book.Symbol, HeldShares)>,
+) {
+  // The first has a line break in its quotes, and a character of several bytes.
+  holds = [Hold { order: "Ö\n1", ticker: "F", shares: 900 }]
+    + by_order.map((order, (ticker, shares)) => Hold { order, ticker, shares }).first_items(3)
+  whole = encode(holds)
+  row_ends = List.filled_by(holds.size + 1, count => encode(holds[..count]).size)
+  for size in 0..=whole.size {
+    found: List<Hold>? = parse(whole[..size]) catch _ { none }
+    expect found == row_ends.find(size).map(count => copy holds[..count])
+  }
+}
+
 test "a damaged file is refused, and isn't taken for one with fewer holds" {
   expect problem(each("", "order,ticker,shares,note\n"))
     == "its first line must be order,ticker,shares"

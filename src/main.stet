@@ -9,7 +9,9 @@ import terminal
 import zone
 import extra/term_ui as ui
 import ./app { App }
+import ./book { Book }
 import ./desk { Desk }
+import ./hold_file
 import ./view
 
 // Nothing writes a file but these three, whose own claims say what they save.
@@ -20,6 +22,11 @@ claim before io.save_new(path, _, _) {
   any cli.read<Options>(_, _, _, _, _) returned options {
     options.new_holds and path == options.holds.path()
   }
+}
+
+// The only holds that are ever loaded are those of a file whose last line is whole.
+claim before Book.replace_holds(_, holds) {
+  last hold_file.parse(contents) returned rows and holds == rows and contents.last() == '\n'
 }
 
 // Finds securities, and shows how many located shares are usable.
