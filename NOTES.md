@@ -13,10 +13,6 @@
   approval, so new holds are refused until it's mended. The last good figures stay on the screen
   with a warning, and releases still work.
 - **Are two identical rows one approval or two?** Rows have no ID, so both count.
-- **Can the files be trusted to be whole?** Neither has an end mark, so one that's cut short is used
-  if what's left can be read. A hold of 900 may read as 9, and an expiry at +05:30 as one at +05.
-  Pickers replace the holds file whole, and the desk should do so with both. The alternative is to
-  require a last line with a row count.
 - **What should a save that fails at its very end say?** The picker says that it can't save, though
   the change is in the file and on the screen. It could say that the change was made, but may not
   survive a power cut.
@@ -33,6 +29,7 @@
 6. Securities that match equally well are listed in ticker order.
 7. Starting a picker never changes a holds file that exists, and never creates one unless I asked
    for that.
+8. A holds file that's cut in the middle of a line is never used, and never overwritten.
 
 ## Other rules
 - A hold is against a security's total, and not one lender. Held shares beyond the unexpired
@@ -51,6 +48,8 @@
   hold is for at least 1.
 - A bad or missing file at the start ends the program with exit code 1, and so does `--new-holds` if
   the holds file exists. No holds file is created if the approval file is bad or missing.
+- A holds file has to end with LF or CR LF, so an empty one is damaged too, and is said to be
+  unfinished. The approval file needs no last line break.
 - A hold or a release counts only once it's saved. Both are refused while the holds file is damaged
   or has gone, or if another picker keeps it busy for 3 seconds.
 - The selected security and hold stay selected as others come and go. If the hold goes, the next one

@@ -66,10 +66,11 @@ test "a change that can't be saved isn't made" {
 
 test "a holds file that's damaged or gone is never started afresh under a running picker" {
   var desk = open_desk()
-  io.save("holds.csv", "shopping list")
+  damaged = each("shopping list", "shopping list\n")
+  io.save("holds.csv", damaged)
   expect desk.place(tesla("A", 1)) fails FileProblem { .. }
   expect open_desk() fails FileProblem { .. }
-  expect Fs.files["holds.csv"] == "shopping list"
+  expect Fs.files["holds.csv"] == damaged
 
   io.remove("holds.csv")
   expect desk.place(tesla("A", 1)) fails FileProblem { .. }

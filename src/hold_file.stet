@@ -7,6 +7,12 @@ data Row { order: Text, ticker: Text, shares: HeldShares }
 Row is csv.Csv { is_saved = true }
 
 pub fn parse(contents: [u8]) -> List<Hold> {
+  // What's left of a row may still read, as 9 does for 900. This is checked first, since a cut can
+  // also split a character.
+  if contents.last() != '\n' {
+    fail error.other("its last line is unfinished, so it may have been cut short")
+  }
+
   text = contents.utf8() else fail error.other("it isn't UTF-8 text")
   var reader = csv.named_reader(text, ','), holds = List<Hold>(), orders = Set<Text>()
 

@@ -1,7 +1,7 @@
 import ./book
 
-fn problem(text: Str) -> Text {
-  _ = parse(text) catch e { return "{e}" }
+fn problem(contents: [u8]) -> Text {
+  _ = parse(contents) catch e { return "{e}" }
   "none"
 }
 
@@ -21,9 +21,10 @@ test "any holds read back as they were written" (
 test "wherever a file is cut, it's refused unless what's left is whole rows" (
   by_order: Map<book.Symbol, (book.Symbol, HeldShares)>,
 ) {
-  // The first has a line break in its quotes, and a character of several bytes.
-  holds = [Hold { order: "Ö\n1", ticker: "F", shares: 900 }]
-    + by_order.map((order, (ticker, shares)) => Hold { order, ticker, shares }).first_items(3)
+  // This order has a line break in its quotes, and a character of several bytes.
+  var orders = copy by_order
+  orders["Ö\n1"] = ("F", 900)
+  holds = orders.map((order, (ticker, shares)) => Hold { order, ticker, shares }).last_items(4)
   whole = encode(holds)
   row_ends = List.filled_by(holds.size + 1, count => encode(holds[..count]).size)
   for size in 0..=whole.size {
@@ -32,8 +33,16 @@ test "wherever a file is cut, it's refused unless what's left is whole rows" (
   }
 }
 
+test "a cut says so, even at the very start, within a character or between CR and LF" {
+  whole = "order,ticker,shares\r\nÖ,F,900\r\n".bytes
+  size = each(0..whole.size)
+  if size != "order,ticker,shares\r\n".size {
+    expect problem(whole[..size]) == "its last line is unfinished, so it may have been cut short"
+  }
+}
+
 test "a damaged file is refused, and isn't taken for one with fewer holds" {
-  expect problem(each("", "order,ticker,shares,note\n"))
+  expect problem(each("\n", "order,ticker,shares,note\n"))
     == "its first line must be order,ticker,shares"
   expect problem("order,ticker,shares\nA,F,1\nA,GM,2\n") == "line 3: order A is there twice"
   expect problem("order,ticker,shares\nA,F{each("", ",0", ",x")}\n").contains("line 2")

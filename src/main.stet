@@ -25,7 +25,7 @@ claim before io.save_new(path, _, _) {
 }
 
 // The only holds that are ever loaded are those of a file whose last line is whole.
-claim before Book.replace_holds(_, holds) {
+claim before Book.replace_holds(_, holds) inside Desk.follow_holds, Desk.change_holds {
   last hold_file.parse(contents) returned rows and holds == rows and contents.last() == '\n'
 }
 
