@@ -110,6 +110,26 @@ test "each hold is shown with its own shares, and so is a shortfall of one share
   expect screen.contains("\n1 not covered\n")
 }
 
+test "long order IDs keep their start and their end, and the question shows one whole" {
+  rows = ["EQ-20270107-DESK4-000123", "EQ-20270107-DESK4-000124", "A1"].map(it => "{it},TSLA,100\n")
+  Fs.write_file("approvals.csv", samples.thousand_tesla)
+  Fs.write_file("holds.csv", samples.no_holds + rows.join(""))
+  var picker = Picker.start()
+  screen = picker.press("")
+  expect screen.contains(" A1 100\nEQ-2027…4-000123 100\nEQ-2027…4-000124 100\n")
+  expect picker.press("\t\t{down}{down}\r").contains("for order EQ-20270107-DESK4-000124?")
+}
+
+test "long lenders keep their start and their end" {
+  rows = ["NY", "LDN"].map(
+    city => "TSLA,Tesla,Morgan Stanley Prime Brokerage {city},500,2027-01-07T16:00:00Z\n"
+  )
+  Fs.write_file("approvals.csv", samples.header + rows.join(""))
+  var picker = Picker.start()
+  screen = picker.press("")
+  expect screen.contains("\nMorga…age NY 500 ") and screen.contains("\nMorga…ge LDN 500 ")
+}
+
 test "held shares are red only when they aren't covered" {
   shares = each(300, 301)
   Fs.write_file("holds.csv", "order,ticker,shares\nA,TSLA,{shares}\n")
