@@ -602,3 +602,53 @@ test "however holds come and go around it, the hold that was selected is the one
 
   expect picker.press("\ry").contains("Released 10 AAPL for order O{chosen}.")
 }
+
+// A character as a person sees it, and the columns that it takes.
+table Glyph | text: Str  | width: Int {
+  letter    | "a"        | 1
+  digit     | "7"        | 1
+  accented  | "e\u{301}" | 1
+  wide      | "株"       | 2
+}
+
+type Columns = Int where 72 <= it <= 120
+
+// Returns as many of the first glyphs as there's room for.
+fn leading(glyphs: [Glyph], room: Int) -> List<Glyph> {
+  var kept = copy glyphs
+  while kept.sum(it => it.width) > room { _ = kept.pop() }
+  kept
+}
+
+fn spell(glyphs: [Glyph]) -> Text { glyphs.map(it => it.text).join("") }
+
+// How a name has to look in a column of this width.
+fn as_shown(name: [Glyph], width: Int) -> Text {
+  if name.sum(it => it.width) <= width { return spell(name) }
+
+  (half, odd) = ((width - 1) / 2, (width - 1) % 2)
+  "{spell(leading(name, half))}…{spell(leading(name.reversed(), half + odd).reversed())}"
+}
+
+// Returns the width of the column with this heading, which is a space short of the next, Shares.
+fn column_width(screen: Str, heading: Str) -> Int {
+  (_, some(rest)) = screen.cut_text("{heading} ") else panic("there's no such heading")
+  heading.size + rest.cut_text("Shares").0.size
+}
+
+test "on any screen, an order or a lender is shown whole, or else by its start and its end" (
+  start: List<Glyph>,
+  end: List<Glyph>,
+  columns: Columns,
+) {
+  name = start + [Glyph.letter] + end
+  Fs.write_file("approvals.csv", "{samples.header}F,Ford,{spell(name)},9,2027-01-08T00:00:00Z\n")
+  Fs.write_file("holds.csv", "{samples.no_holds}{spell(name)},F,5\n")
+  var picker = Picker.start()
+  picker.session.resize((columns, 24))
+  screen = picker.draw().text()
+  (lender, order) = (column_width(screen, "Lender"), column_width(screen, "Order"))
+  expect picker.press("").contains(
+    "\n{as_shown(name, lender)} 9 2027-01-08 00:00:00 UTC 14h 00m {as_shown(name, order)} 5\n"
+  )
+}
