@@ -54,6 +54,9 @@
   or has gone, or if another picker keeps it busy for 3 seconds.
 - The selected security and hold stay selected as others come and go. If the hold goes, the next one
   is selected, or else the last. If the security goes, the best match is.
+- In the holds and approvals panels, an order ID or a lender that's too wide keeps its start and its
+  end, with `…` between them. They share the room equally, and the end gets any odd column. A wide
+  character is never split, and the column that it leaves stays empty.
 - The outcome of a hold, a release or a reload is shown for 6 seconds from when it's known.
 - The screen catches up with an expiry within a tenth of a second, and a hold is judged at the
   instant that it's placed. That's after any wait for another picker, by the approval file and the

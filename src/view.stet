@@ -145,6 +145,12 @@ fn shares_cell(shares: Total, style: Style = Style {}) {
   ui.label(wording.shares(shares), style: style, align: :right)
 }
 
+fn name_cell(name: Str, style: Style = Style {}) {
+  ui.with_size(height: :fixed(1), (columns, _) => {
+    ui.label(wording.shortened(name, columns), style: style)
+  })
+}
+
 fn approvals_panel(edit app: App, security: Id<Security>, now: Moment) {
   approvals = app.desk.book.approvals_of(security)
   ticker = app.desk.book.securities.at(security).ticker
@@ -162,7 +168,7 @@ fn approvals_panel(edit app: App, security: Id<Security>, now: Moment) {
         is_live = approval.is_live(now)
         style = if is_live { Style {} } else { muted }
         match column {
-          0 => ui.label(approval.lender, style: style)
+          0 => name_cell(approval.lender, style)
           1 => shares_cell(approval.shares, style)
           2 => ui.label(app.zone.format("%F %T %Z", approval.expires), style: style)
           _ if is_live => ui.label(wording.time_left(approval.expires - now), align: :right)
@@ -182,7 +188,7 @@ fn holds_panel(edit app: App, security: Id<Security>, now: Moment) {
     current = holds.find_where(it => it.order >= app.selected_order) else (holds.size - 1)
     selected = ui.table_list("holds", hold_columns, holds.size, current, (row, column) => {
       hold = holds[row]
-      if column == 0 { ui.label(hold.order) } else { shares_cell(hold.shares) }
+      if column == 0 { name_cell(hold.order) } else { shares_cell(hold.shares) }
     })
 
     app.selected_order = holds[selected].order

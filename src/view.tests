@@ -130,6 +130,21 @@ test "long lenders keep their start and their end" {
   expect screen.contains("\nMorga…age NY 500 ") and screen.contains("\nMorga…ge LDN 500 ")
 }
 
+test "long order IDs stay distinct and highlighted, as the list scrolls and the screen is resized" {
+  rows = List.filled_by(30, i => "EQ-20270107-DESK4-0001{i.zero_pad(2)},AAPL,1\n")
+  Fs.write_file("holds.csv", samples.no_holds + rows.join(""))
+  var picker = Picker.start()
+  _ = picker.press("\t\t" + down.repeat(20))
+  for (columns, shown) in [
+    (80, "EQ-2027…4-000120"),
+    (120, "EQ-20270107-DESK4-000120"),
+    (60, "EQ-2…00120"),
+  ] {
+    picker.session.resize((columns, 24))
+    expect ui.highlighted_text(picker.draw()).contains(shown)
+  }
+}
+
 test "held shares are red only when they aren't covered" {
   shares = each(300, 301)
   Fs.write_file("holds.csv", "order,ticker,shares\nA,TSLA,{shares}\n")

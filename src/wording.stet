@@ -1,4 +1,6 @@
-// How numbers, times and refusals are written on the screen.
+// How numbers, names, times and refusals are written on the screen.
+import unicode
+import extra/tui
 import ./book { Hold, Refusal, Total }
 
 pub fn shares(count: Total) -> Text { "{count}".with_commas() }
@@ -11,6 +13,24 @@ pub fn refusal(reason: Refusal) -> Text {
     :too_few_usable(usable) => "Not enough shares: {shares(usable)} usable."
     :not_held => "That hold has already been released."
   }
+}
+
+// Cuts the middle out of a name that's too wide, since similar names often differ only at the end.
+// The start and the end share the room, and the end gets any odd column.
+pub fn shortened(name: Str, columns: Size) -> Text {
+  if tui.display_width(name) <= columns { return name }
+
+  start = tui.truncate(name, (columns + 1) / 2)  // This ends in the ellipsis.
+  max_width = tui.display_width(start) + columns / 2
+  var end_at = name.size
+  while end_at > 0 {
+    // The end is measured in its place, since a tab's width depends on what's before it.
+    earlier = unicode.grapheme_start(name, end_at - 1)
+    if tui.display_width(start + name[earlier..]) > max_width { break }
+    end_at = earlier
+  }
+
+  start + name[end_at..]
 }
 
 // This rounds down, so that it never promises time that isn't there.
@@ -27,3 +47,14 @@ pub fn time_left(left: Duration) -> Text {
 expect shares(1_234_567) == "1,234,567"
 expect time_left(999ms) == "0m 00s" and time_left(1h - 1ms) == "59m 59s"
 expect time_left(1h) == "1h 00m" and time_left(71h) == "2d"
+
+expect [0, 1, 2, 3, 4, 5].map(it => shortened("abcde", it))
+  == ["", "…", "…e", "a…e", "a…de", "abcde"]
+
+expect shortened("株式会社三井", 8) == "株…三井" and shortened("ab cd ef", 7) == "ab … ef"
+
+test "a shortened name fits, and is whole if it can be" (name: Text, columns: u8) {
+  shown = shortened(name, columns)
+  expect tui.display_width(shown) <= columns
+  expect (shown == name) == (tui.display_width(name) <= columns)
+}
