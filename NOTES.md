@@ -1,30 +1,16 @@
 # Notes
 
 ## Open questions
-- **What does a release restore when approvals have expired or shrunk under the hold?** The spec says
-  that it restores exactly the shares held, and also that usable shares never exceed the unexpired
-  approvals. Both can't hold then, so the safer one wins. With 100 approved and holds of 80 and 70,
-  releasing the 80 leaves 30 usable, and not 80.
 - **Should a filled order use up its borrow?** The spec releases a hold on a fill as on a cancel, so
   the shares become usable again. If a fill consumes them, the desk has to lower the approval.
-- **Do holds outlive the picker?** The spec doesn't say. Forgetting them would free shares that
-  pending orders still need, so they're kept in a file, which the desk's pickers can share.
-- **Should trading go on while the approval file is bad or missing?** It may have withdrawn an
-  approval, so new holds are refused until it's mended. The last good figures stay on the screen
-  with a warning, and releases still work.
-- **Are two identical rows one approval or two?** Rows have no ID, so both count.
-- **What should a save that fails at its very end say?** The picker says that it can't save, though
-  the change is in the file and on the screen. It could say that the change was made, but may not
-  survive a power cut.
-- **Should setting the computer's clock back revive an expired approval?** It does. Going by the
-  latest time seen would stop that, but a clock that was briefly ahead would then expire good ones.
 
 ## Rules that must always hold
 1. An approval never counts once its expiry is at or before the current time.
 2. Usable shares are never negative, and never more than the unexpired approvals.
 3. I'm never granted a hold for more shares than are usable when I place it.
-4. Releasing an order gives back exactly the shares that it held, and touches no other order. (See
-   the first question for a hold that's no longer covered.)
+4. Releasing an order gives back exactly the shares that it held, and touches no other order. But a
+   release never makes more usable than the unexpired approvals allow. With 100 approved and holds
+   of 80 and 70, releasing the 80 leaves 30 usable, and not 80.
 5. A hold lasts until someone releases it, through reloads, expiries and restarts.
 6. Securities that match equally well are listed in ticker order.
 7. Starting a picker never changes a holds file that exists, and never creates one unless I asked
@@ -32,6 +18,11 @@
 8. A holds file that's cut in the middle of a line is never used, and never overwritten.
 
 ## Other rules
+- Holds are saved in a file, which the desk's pickers share.
+- New holds are refused while the approval file is bad or missing, since it may have withdrawn an
+  approval. The last good figures stay on the screen with a warning, and releases still work.
+- Identical approval rows both count.
+- Time is the computer's clock, even if it's set back, which can revive an expired approval.
 - A hold is against a security's total, and not one lender. Held shares beyond the unexpired
   approvals are shown as "not covered".
 - An order has one hold across all securities. It's released whole, by any trader.
@@ -52,6 +43,8 @@
   unfinished. The approval file needs no last line break.
 - A hold or a release counts only once it's saved. Both are refused while the holds file is damaged
   or has gone, or if another picker keeps it busy for 3 seconds.
+- A save that fails at its very end says that it can't save, though the change is in the file. The
+  screen follows the file.
 - The selected security and hold stay selected as others come and go. If the hold goes, the next one
   is selected, or else the last. If the security goes, the best match is.
 - In the holds and approvals panels, an order ID or a lender that's too wide keeps its start and its
