@@ -130,6 +130,11 @@ fn Desk.follow_approvals(edit self) {
 }
 
 fn Desk.follow_holds(edit self) {
+  // The reader gets the holds file as it is, so nothing can hide a cut from it.
+  claim before hold_file.parse(parsed) {
+    last io.read(path, _) returned contents and path == old @holds.path and parsed == contents
+  }
+
   edit book = @book
   if @holds.follow(contents => book.replace_holds(hold_file.parse(contents))) { @revision += 1 }
 }
