@@ -123,6 +123,19 @@ test "a reload changes the approvals and keeps the holds, even if they're no lon
   }
 }
 
+test "identical approval rows both count" {
+  io.save("approvals.csv", header + "TSLA,Tesla,Elm,500,2027-01-07T16:00:00Z\n".repeat(2))
+  expect open_desk().usable("TSLA") == 1000
+}
+
+test "a hold goes by the computer's clock, even if that's set back" {
+  var desk = open_desk()
+  Clock.ms = at("16:00:00").ms()
+  expect desk.place(tesla("A", 300)) fails Refusal.too_few_usable(0)
+  Clock.ms = at("15:00:00").ms()
+  desk.place(tesla("A", 300))
+}
+
 test "a hold is judged by the file as it is now, with no need to reload" {
   var desk = open_desk()
   approve_tesla("10")
@@ -225,7 +238,8 @@ test "a picker that asks for a new holds file is told that it exists, even if it
   expect behind_another_picker(5s, () => {
     _ = Desk.open("approvals.csv", "holds.csv", new_holds: true)
   }) fails FileProblem {
-    message: "Can't create the holds: \"holds.csv\": it already exists. To use it, start without --new-holds.",
+    message: "Can't create the holds: \"holds.csv\": it already exists. "
+      + "To use it, start without --new-holds.",
   }
 }
 
