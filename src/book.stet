@@ -1,9 +1,10 @@
-// The desk's securities, their lenders' approvals and the holds of pending orders. There are no
-// ports here, so the caller says what time it is.
+// The desk's securities, their lenders' approvals, the holds of pending orders and the record of
+// fills. There are no ports here, so the caller says what time it is.
 part book_proofs
 
 import idmap { Groups, Id, IdMap, NamedIdMap }
 import unicode
+import ./record { Part, Record, sold_in }
 
 // A ticker or an order's ID. These are compared exactly, so a stray space would make another one.
 pub type Symbol = Text where not it.is_empty() and unicode.trim(it) == it
@@ -35,6 +36,8 @@ pub type Book {
   approval_links: Groups<Security, Approval> = Groups.new(),
   holds: NamedIdMap<Text, Hold> = NamedIdMap.new(),  // named by their orders
   hold_links: Groups<Security, Hold> = Groups.new(),
+  // It only grows, so copies of a book share it. It goes by ticker, and so lists no security.
+  pub readonly record: Frozen<Record> = Frozen.of(Record.new([])),
   // The rows that were last loaded.
   pub readonly listings: ProofOnly<List<Listing>> = proof_only([]),
 }
@@ -142,20 +145,30 @@ pub fn Book.held(self, security: Id<Security>) -> Total {
   @hold_links.members_of(security).sum(id => i128(@holds.at(id).shares))
 }
 
-// Holds can add up to more than is approved, since an approval may expire or be cut after they're
-// granted. Nothing is usable then.
+// Returns the total of the security's unexpired parts.
+pub fn Book.sold(self, security: Id<Security>, now: Moment) -> Total {
+  claim result == @sold_total(security, now)
+
+  @record.sold(@securities.at(security).ticker, now)
+}
+
+// More can be held and sold than is approved, since an approval may expire or be cut after a hold
+// is granted. Nothing is usable then.
 pub fn Book.usable(self, security: Id<Security>, now: Moment) -> Total {
   claim 0 <= result <= @unexpired_total(security, now)
-  claim result == max(@unexpired_total(security, now) - @held_total(security), 0)
+  claim result
+    == max(@unexpired_total(security, now) - @held_total(security) - @sold_total(security, now), 0)
 
-  max(@approved(security, now) - @held(security), 0)
+  max(@approved(security, now) - @held(security) - @sold(security, now), 0)
 }
 
 // Returns how many of the held shares have no unexpired approval behind them.
 pub fn Book.uncovered(self, security: Id<Security>, now: Moment) -> Total {
-  claim result == max(@held_total(security) - @unexpired_total(security, now), 0)
+  spec short = @held_total(security) + @sold_total(security, now) - @unexpired_total(security, now)
+  claim result == min(max(short, 0), @held_total(security))
 
-  max(@held(security) - @approved(security, now), 0)
+  unsold = max(@approved(security, now) - @sold(security, now), 0)
+  max(@held(security) - unsold, 0)
 }
 
 pub fn Book.place(edit self, hold: Hold, now: Moment) {
@@ -168,17 +181,20 @@ pub fn Book.place(edit self, hold: Hold, now: Moment) {
       and hold.shares <= (old self).usable(it, now))
   claim succeeds
     == (old @all_holds().all(it => it.order != hold.order)
-      and held_in(old @all_holds(), hold.ticker) + hold.shares
+      and held_in(old @all_holds(), hold.ticker)
+          + sold_in(old @record.parts, hold.ticker, now)
+          + hold.shares
         <= approved_in(old @listings, hold.ticker, now))
   claim if fails { identical(self, old self) }
 
-  // A grant never leaves more shares held than are approved.
+  // A grant never leaves more shares held and sold than are approved.
   claim if succeeds {
-    found is some(it) and @held_total(it) <= @unexpired_total(it, now)
+    found is some(it) and @held_total(it) + @sold_total(it, now) <= @unexpired_total(it, now)
   }
 
   claim if succeeds {
-    held_in(@all_holds(), hold.ticker) <= approved_in(@listings, hold.ticker, now)
+    held_in(@all_holds(), hold.ticker) + sold_in(@record.parts, hold.ticker, now)
+      <= approved_in(@listings, hold.ticker, now)
   }
 
   claim if succeeds {
@@ -238,6 +254,7 @@ pub fn Book.release(edit self, order: Str) -> Hold {
 pub fn Book.replace_approvals(edit self, listings: [Listing]) {
   claim @listings == listings
   claim identical(@holds, old @holds) and identical(@hold_links, old @hold_links)
+  claim identical(@record, old @record)
   claim @keeps_ids_of(old self)
 
   @approvals.clear()
@@ -284,7 +301,7 @@ pub fn Book.replace_approvals(edit self, listings: [Listing]) {
 // granted already, so they stand whatever is approved now.
 pub fn Book.replace_holds(edit self, holds: [Hold]) {
   claim @all_holds() == holds
-  claim @listings == old @listings
+  claim @listings == old @listings and identical(@record, old @record)
   claim @keeps_ids_of(old self)
 
   @holds = NamedIdMap.new()
@@ -297,4 +314,12 @@ pub fn Book.replace_holds(edit self, holds: [Hold]) {
     id = @holds.add(hold.order, hold) else panic("each order has one hold")
     @hold_links.put(security, id)
   }
+}
+
+// Puts these parts in place of all the earlier ones.
+pub fn Book.replace_record(edit self, take parts: List<Part>) {
+  claim @record.parts == parts
+  claim identical(self, Book { ..old self, record: @record })
+
+  @record = Frozen.of(Record.new(parts))
 }

@@ -63,6 +63,30 @@ test "a release doesn't bring back shares whose approval has expired" {
   expect book.usable(apple, noon) == 1000 and book.uncovered(apple, noon) == 0
 }
 
+fn apple_sale(shares: HeldShares, expires: Moment) -> Part {
+  Part { time: at("09:00:00"), order: "S", ticker: "AAPL", shares, lender: "Elm", expires }
+}
+
+test "sold shares can't be held, and a release doesn't free them" {
+  var book = book_of(samples.approvals)
+  (apple, now) = (id_of(book, "AAPL"), at("10:00:00"))
+  book.replace_record([apple_sale(6000, at("11:00:00"))])
+  expect book.place(apple_hold("A", 1001), now) fails :too_few_usable(1000)
+  book.place(apple_hold("A", 1000), now)
+  _ = book.release("A")
+  expect book.usable(apple, now) == 1000 and book.usable(apple, at("11:00:00")) == 7000
+}
+
+test "sold shares leave holds uncovered, but never more than is held" {
+  var book = book_of(samples.approvals)
+  (apple, now) = (id_of(book, "AAPL"), at("10:00:00"))
+  book.place(apple_hold("A", 500), now)
+  for (sold, uncovered) in [(6500, 0), (6501, 1), (7000, 500), (9000, 500)] {
+    book.replace_record([apple_sale(sold, at("11:00:00"))])
+    expect book.usable(apple, now) == 0 and book.uncovered(apple, now) == uncovered
+  }
+}
+
 // There are few tickers, orders and times, so that random steps often meet.
 type Few = Int where 0 <= it <= 2
 type Count = Int where 1 <= it <= 6

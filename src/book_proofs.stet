@@ -54,6 +54,12 @@ spec fn Book.held_total(self, security: Id<Security>) -> Int {
   @hold_links.members_of(security).sum(id => @shares_of(id))
 }
 
+spec fn Book.sold_total(self, security: Id<Security>, now: Moment) -> Int {
+  claim result >= 0
+
+  if @securities.get(security) is some(it) { sold_in(@record.parts, it.ticker, now) } else { 0 }
+}
+
 // True if this book is `other` with one more hold.
 spec fn Book.is_with_hold(self, other: Book, hold: Hold) -> Bool {
   identical(self, Book { ..other, holds: @holds, hold_links: @hold_links })
