@@ -5,6 +5,7 @@ import io
 import ./approval_file
 import ./book { Book, Hold, Refusal, approved_in, held_in }
 import ./hold_file
+import ./record { sold_in }
 
 // How long the screen may freeze while another picker saves its holds.
 const max_wait = 3s
@@ -53,12 +54,14 @@ pub fn Desk.open(
   take holds_path: Path,
   new_holds: Bool = false,
 ) -> Desk {
-  // It creates a file only if it was asked to and the approvals are good, and with no holds in it.
+  // It creates a file only if it was asked to and the approvals are good, and with nothing in it.
   claim before io.save_new(path, contents, _) {
     new_holds
       and path == holds_path
       and approval_file.parse returned _
-      and any hold_file.encode(holds) returned encoded { holds.is_empty() and encoded == contents }
+      and any hold_file.encode(holds, parts) returned encoded {
+        holds.is_empty() and parts.is_empty() and encoded == contents
+      }
   }
 
   claim if succeeds and new_holds { io.save_new returned _ }
@@ -81,7 +84,7 @@ pub fn Desk.open(
 }
 
 fn create_holds(path: Path) {
-  io.save_new(path, hold_file.encode([]), wait: max_wait) catch e {
+  io.save_new(path, hold_file.encode([], []), wait: max_wait) catch e {
     advice = if e.reason is :exists { ". To use it, start without --new-holds." } else { "" }
     fail FileProblem { message: "Can't create the holds: {e}{advice}" }
   }
@@ -136,7 +139,13 @@ fn Desk.follow_holds(edit self) {
   }
 
   edit book = @book
-  if @holds.follow(contents => book.replace_holds(hold_file.parse(contents))) { @revision += 1 }
+  if @holds.follow(contents => load_holds(edit book, contents)) { @revision += 1 }
+}
+
+fn load_holds(edit book: Book, contents: [u8]) {
+  hold_file.Contents { holds, parts } = take hold_file.parse(contents)
+  book.replace_holds(holds)
+  book.replace_record(parts)
 }
 
 // The approvals and the time are read after the wait for other pickers, since an approval may be
@@ -154,15 +163,16 @@ pub fn Desk.place(edit self, hold: Hold) {
     after io.read returned _ { Clock.now called }
   }
 
-  // It saves the holds that it read and this one, and only if the file's unexpired rows cover them.
-  claim before hold_file.encode(holds) {
-    last hold_file.parse returned saved and holds == saved + [hold]
+  // It saves what it read and this hold, and only if the file's unexpired rows cover all that's
+  // then held and sold.
+  claim before hold_file.encode(holds, parts) {
+    last hold_file.parse returned saved and holds == saved.holds + [hold] and parts == saved.parts
   }
 
-  claim before hold_file.encode(holds) {
+  claim before hold_file.encode(holds, parts) {
     last io.read returned contents
       and last Clock.now returned now
-      and held_in(holds, hold.ticker)
+      and held_in(holds, hold.ticker) + sold_in(parts, hold.ticker, now)
         <= approved_in(approval_file.parse(contents), hold.ticker, now)
   }
 
@@ -182,9 +192,11 @@ pub fn Desk.place(edit self, hold: Hold) {
 // Releases the hold that the trader was shown, and not one that another picker has put in its
 // place.
 pub fn Desk.release(edit self, hold: Hold) {
-  // It saves the holds that it read, less exactly this one.
-  claim before hold_file.encode(holds) {
-    last hold_file.parse returned saved and is_permutation(holds + [hold], saved)
+  // It saves what it read, less exactly this hold.
+  claim before hold_file.encode(holds, parts) {
+    last hold_file.parse returned saved
+      and is_permutation(holds + [hold], saved.holds)
+      and parts == saved.parts
   }
 
   claim never uses files except [files.read, io.update]
@@ -207,8 +219,8 @@ fn Desk.change_holds(edit self, change: readonly fn(edit Desk) fails Refusal | F
     claim if succeeds {
       last hold_file.parse(parsed) returned _
         and contents == parsed
-        and last hold_file.encode returned encoded
-        and result == encoded
+        and last hold_file.encode returned bytes
+        and result == bytes
     }
 
     // A file that's cut in the middle of a line is never saved over.
@@ -216,10 +228,14 @@ fn Desk.change_holds(edit self, change: readonly fn(edit Desk) fails Refusal | F
 
     // Starting afresh here would free the shares of every pending order.
     saved = contents else fail error.other("the file has gone")
-    draft.book.replace_holds(hold_file.parse(saved))
+    load_holds(edit draft.book, saved)
     draft.holds.problem = none
     change(edit draft)
-    hold_file.encode(draft.book.all_holds())
+    encoded = hold_file.encode(draft.book.all_holds(), draft.book.record.parts)
+
+    // Another picker could put the file back as it was last seen, which has to count as a change.
+    draft.holds.seen = Frozen.of(encoded)
+    encoded
   }) catch e {
     if e is Refusal(refusal) { fail refusal }
     if e is FileProblem(problem) { fail problem }
@@ -228,7 +244,4 @@ fn Desk.change_holds(edit self, change: readonly fn(edit Desk) fails Refusal | F
 
   self = draft
   @revision += 1
-
-  // Another picker could put the file back as it was last seen, which has to count as a change.
-  @holds.seen = Frozen.of(hold_file.encode(@book.all_holds()))
 }

@@ -38,6 +38,22 @@ test "a saved hold counts though its cells have spaces around them" {
   expect desk.place(tesla("A", 1)) fails Refusal.already_held(tesla("A", 200))
 }
 
+test "a hold and a release keep the fills that were saved since the last reload, even expired" {
+  var desk = open_desk()
+  fills = """
+    order,ticker,shares,time,lender,expires
+    A,GONE,5,2020-01-07T09:00:00.000Z,,2020-01-08T09:00:00.000Z
+    A,TSLA,200,2027-01-07T09:00:00.000Z,Northbank,2027-01-07T16:00:00.000Z
+
+    """
+  io.save("holds.csv", fills)
+  expect desk.place(tesla("A", 101)) fails Refusal.too_few_usable(100)
+  desk.place(tesla("A", 100))
+  expect Fs.files["holds.csv"] == "{fills}A,TSLA,100,,,\n"
+  desk.release(tesla("A", 100))
+  expect Fs.files["holds.csv"] == fills
+}
+
 test "a picker whose screen is out of date can't take shares that another has" {
   var first = open_desk(), second = open_desk()
   first.place(tesla("A", 200))
@@ -181,7 +197,7 @@ test "whatever fails, traders never hold too much, and no granted hold is lost" 
   answers = simulate(() => tasks.map(orders, order => is_granted(tesla(order, 100))))
   Disk.restart(Sim.below(9))
 
-  saved = hold_file.parse(Fs.files["holds.csv"])
+  saved = hold_file.parse(Fs.files["holds.csv"]).holds
   expect saved.sum(it => it.shares) <= 300
   for i, order in orders { expect not answers[i] or saved.has(tesla(order, 100)) }
 }
@@ -202,7 +218,7 @@ test "whatever fails, a hold is released once, and its shares go to one trader a
 
   Disk.restart(Sim.below(9))
 
-  saved = hold_file.parse(Fs.files["holds.csv"])
+  saved = hold_file.parse(Fs.files["holds.csv"]).holds
   expect saved.has(tesla("B", 200)) and saved.sum(it => it.shares) <= 300
   expect not (done[0] and done[2])
   expect not (done[0] or done[2]) or not saved.has(tesla("A", 100))
@@ -229,7 +245,7 @@ test "whatever fails, a new holds file is whole, and never replaces another pick
   answers = simulate(() => tasks.map(orders, order => creates_and_holds(order)))
   Disk.restart(Sim.below(9))
 
-  saved = if io.exists("holds.csv") { hold_file.parse(Fs.files["holds.csv"]) } else { [] }
+  saved = if io.exists("holds.csv") { hold_file.parse(Fs.files["holds.csv"]).holds } else { [] }
   expect saved.size <= 1
   for i, order in orders { expect not answers[i] or saved == [tesla(order, 100)] }
 }

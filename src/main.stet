@@ -24,9 +24,13 @@ claim before io.save_new(path, _, _) {
   }
 }
 
-// The only holds that are ever loaded are those of a file whose last line is whole.
+// The only holds and fills that are ever loaded are those of a file whose last line is whole.
 claim before Book.replace_holds(_, holds) inside Desk.follow_holds, Desk.change_holds {
-  last hold_file.parse(contents) returned rows and holds == rows and contents.last() == '\n'
+  last hold_file.parse(contents) returned rows and holds == rows.holds and contents.last() == '\n'
+}
+
+claim before Book.replace_record(_, parts) inside Desk.follow_holds, Desk.change_holds {
+  last hold_file.parse(contents) returned rows and parts == rows.parts and contents.last() == '\n'
 }
 
 // Finds securities, and shows how many located shares are usable.

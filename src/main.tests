@@ -113,9 +113,9 @@ test "the first start needs --new-holds, and the next has its holds" {
   expect Log.lines.any(line => line.contains("holds.csv") and line.contains("--new-holds"))
 
   Env.arguments = ["--new-holds", "approvals.csv", "holds.csv"]
-  expect first_screen(then: "\rA\r900\r").contains("Tesla Inc. 1,000 0 1,000")
+  expect first_screen(then: "\rA\r900\r").contains("Tesla Inc. 1,000 0 0 1,000")
   Env.arguments = ["approvals.csv", "holds.csv"]
-  expect first_screen().contains("Tesla Inc. 1,000 900 100")
+  expect first_screen().contains("Tesla Inc. 1,000 900 0 100")
 }
 
 test "--new-holds refuses a file that exists, even empty or damaged, and leaves it as it is" {
@@ -141,7 +141,7 @@ test "it won't start on a holds file whose last line is unfinished" {
   Fs.write_file("approvals.csv", samples.thousand_tesla)
   cut = "{samples.no_holds}A,TSLA,9"
   Fs.write_file("holds.csv", "{cut}{each("\n", "\r\n")}")
-  expect first_screen().contains("Tesla Inc. 1,000 9 991")
+  expect first_screen().contains("Tesla Inc. 1,000 9 0 991")
 
   Fs.write_file("holds.csv", cut)
   Stdin.after(1s, "\x11")

@@ -22,6 +22,7 @@ const security_columns = [
   ui.TableColumn { title: "Issuer" },
   ui.TableColumn { title: "  Approved", width: :fit, align: :right },
   ui.TableColumn { title: "      Held", width: :fit, align: :right },
+  ui.TableColumn { title: "      Sold", width: :fit, align: :right },
   ui.TableColumn { title: "    Usable", width: :fit, align: :right },
 ]
 
@@ -117,6 +118,7 @@ fn security_table(edit app: App, now: Moment) {
           app.desk.book.held(id),
           if app.desk.book.uncovered(id, now) > 0 { alarming } else { Style {} },
         )
+        4 => shares_cell(app.desk.book.sold(id, now))
         else => {
           usable = app.desk.book.usable(id, now)
           shares_cell(usable, if usable > 0 { good } else { muted })

@@ -61,10 +61,10 @@ const escape = "\x1b"
 test "each security is listed in ticker order, with its usable shares" {
   var picker = Picker.start()
   expect picker.press("").contains("""
-    Ticker Issuer Approved Held Usable
-    AAPL Apple Inc. 7,000 0 7,000
-    MSFT Microsoft Corp. 0 0 0
-    TSLA Tesla Inc. 300 0 300
+    Ticker Issuer Approved Held Sold Usable
+    AAPL Apple Inc. 7,000 0 0 7,000
+    MSFT Microsoft Corp. 0 0 0 0
+    TSLA Tesla Inc. 300 0 0 300
     """)
 }
 
@@ -83,12 +83,12 @@ test "typing narrows the list and selects the best match, and Esc starts again" 
 test "an approval expires on the screen, and leaves a hold uncovered" {
   var picker = Picker.start()
   before = picker.press("\rORD-1\r6000\r")
-  expect before.contains("Apple Inc. 7,000 6,000 1,000") and before.contains("ORD-1 6,000")
+  expect before.contains("Apple Inc. 7,000 6,000 0 1,000") and before.contains("ORD-1 6,000")
   expect before.contains("Harbor Trust 2,000 2027-01-07 12:00:00 UTC 2h 00m")
 
   Clock.ms = at("12:00:00").ms()
   after = picker.press("")
-  expect after.contains("Apple Inc. 5,000 6,000 0") and after.contains("1,000 not covered")
+  expect after.contains("Apple Inc. 5,000 6,000 0 0") and after.contains("1,000 not covered")
   expect after.contains("Harbor Trust 2,000 2027-01-07 12:00:00 UTC expired")
 }
 
@@ -96,8 +96,8 @@ test "with no key pressed, an expiry shows within a tenth of a second" {
   lead = each(1ms, 99ms, 100ms, 101ms, 550ms, 1001ms)
   Clock.ms = (at("12:00:00") - lead).ms()
   var picker = Picker.start()
-  expect picker.idle(lead - 1ms).contains("Apple Inc. 7,000 0 7,000")
-  expect picker.idle(101ms).contains("Apple Inc. 5,000 0 5,000")
+  expect picker.idle(lead - 1ms).contains("Apple Inc. 7,000 0 0 7,000")
+  expect picker.idle(101ms).contains("Apple Inc. 5,000 0 0 5,000")
 }
 
 test "each hold is shown with its own shares, and so is a shortfall of one share" {
@@ -157,13 +157,29 @@ test "a grant brings the list up to date with the files that it read" {
   var picker = Picker.start()
   _ = picker.press("\rA\r10")
   Fs.write_file("approvals.csv", "{samples.approvals}AMD,AMD Inc.,Elm,40,2027-01-08T00:00:00Z\n")
-  expect picker.press("\r").contains("AMD AMD Inc. 40 0 40")
+  expect picker.press("\r").contains("AMD AMD Inc. 40 0 0 40")
 }
 
 test "a hold on a security that was never approved is listed with no issuer" {
   Fs.write_file("holds.csv", "order,ticker,shares\nA,GONE,5\n")
   var picker = Picker.start()
-  expect picker.press("").contains("\nGONE 0 5 0\n")
+  expect picker.press("").contains("\nGONE 0 5 0 0\n")
+}
+
+test "saved fills are shown as sold, but don't keep a security listed" {
+  Fs.write_file(
+    "holds.csv",
+    """
+      order,ticker,shares,time,lender,expires
+      A,TSLA,70,2027-01-07T09:00:00Z,Northbank,2027-01-07T16:00:00Z
+      B,GONE,5,2027-01-07T09:00:00Z,Northbank,2027-01-07T16:00:00Z
+      A,TSLA,30,,,
+
+      """,
+  )
+  var picker = Picker.start()
+  screen = picker.press("")
+  expect screen.contains("Tesla Inc. 300 30 70 200") and not screen.contains("GONE")
 }
 
 test "a notice goes after 6 seconds" {
@@ -191,7 +207,7 @@ test "a hold goes on the security that was typed, and is saved" {
   var picker = Picker.start()
   screen = picker.press("tesla\r ORD-1 \r120\r")
   expect screen.contains("Held 120 TSLA for order ORD-1.")
-    and screen.contains("Tesla Inc. 300 120 180")
+    and screen.contains("Tesla Inc. 300 120 0 180")
   expect Fs.files["holds.csv"] == "order,ticker,shares\nORD-1,TSLA,120\n"
 }
 
@@ -235,7 +251,7 @@ test "a hold that can't be saved says so, and holds nothing" {
   Fs.free_bytes = 0
   screen = picker.press("\rA\r1000\r")
   expect screen.contains("Can't save the holds") and not screen.contains("Held 1,000")
-  expect picker.press(escape).contains("Apple Inc. 7,000 0 7,000")
+  expect picker.press(escape).contains("Apple Inc. 7,000 0 0 7,000")
 }
 
 test "an approval that expires while the form is open doesn't count" {
@@ -263,12 +279,12 @@ test "Esc drops the form, and Enter does nothing if nothing matches" {
 
 test "a release asks first, and restores the selected order's shares" {
   var picker = Picker.start()
-  expect picker.press("\rA\r1000\r\rB\r500\r").contains("Apple Inc. 7,000 1,500 5,500")
+  expect picker.press("\rA\r1000\r\rB\r500\r").contains("Apple Inc. 7,000 1,500 0 5,500")
   expect picker.press("\t\t{down}\r").contains("Release 500 AAPL for order B?")
-  expect picker.press(escape).contains("Apple Inc. 7,000 1,500 5,500")
+  expect picker.press(escape).contains("Apple Inc. 7,000 1,500 0 5,500")
 
   screen = picker.press("\ry")
-  expect screen.contains("Released 500 AAPL") and screen.contains("Apple Inc. 7,000 1,000 6,000")
+  expect screen.contains("Released 500 AAPL") and screen.contains("Apple Inc. 7,000 1,000 0 6,000")
   expect picker.press("\ry").contains("No pending orders")
   expect Fs.files["holds.csv"] == "order,ticker,shares\n"
 }
@@ -298,7 +314,8 @@ test "y releases nothing if another picker has changed the hold behind the quest
   _ = picker.press("\rB\r500\r\t\t\r")
   Fs.write_file("holds.csv", "order,ticker,shares\nB,AAPL,600\n")
   screen = picker.press("y")
-  expect screen.contains("already been released") and screen.contains("Apple Inc. 7,000 600 6,400")
+  expect screen.contains("already been released")
+    and screen.contains("Apple Inc. 7,000 600 0 6,400")
   expect Fs.files["holds.csv"] == "order,ticker,shares\nB,AAPL,600\n"
 }
 
@@ -334,7 +351,8 @@ test "a release that can't be saved says so, and keeps the hold" {
   _ = picker.press("\rA\r1000\r")
   Fs.free_bytes = 0
   screen = picker.press("\t\t\ry")
-  expect screen.contains("Can't save the holds") and screen.contains("Apple Inc. 7,000 1,000 6,000")
+  expect screen.contains("Can't save the holds")
+    and screen.contains("Apple Inc. 7,000 1,000 0 6,000")
 }
 
 test "a release that fails once the file is replaced says so, and the screen shows the file" {
@@ -342,7 +360,7 @@ test "a release that fails once the file is replaced says so, and the screen sho
   _ = picker.press("\rA\r1000\r")
   Fs.syncs_before_failure = 1  // The new file is synced, but not its folder.
   screen = picker.press("\t\t\ry")
-  expect screen.contains("Can't save the holds") and screen.contains("Apple Inc. 7,000 0 7,000")
+  expect screen.contains("Can't save the holds") and screen.contains("Apple Inc. 7,000 0 0 7,000")
 }
 
 test "a changed file is loaded by itself, and the selection stays on its security" {
@@ -351,16 +369,16 @@ test "a changed file is loaded by itself, and the selection stays on its securit
   Fs.write_file("approvals.csv", "{samples.approvals}AMD,AMD Inc.,Elm,40,2027-01-08T00:00:00Z\n")
   picker.session.advance(1s)
   screen = picker.press("")
-  expect screen.contains("AMD AMD Inc. 40 0 40") and screen.contains("MSFT approvals")
+  expect screen.contains("AMD AMD Inc. 40 0 0 40") and screen.contains("MSFT approvals")
 }
 
 test "another picker's holds and releases show within a second" {
   var picker = Picker.start(), other = Desk.open("approvals.csv", "holds.csv")
   hold = book.Hold { order: "A", ticker: "TSLA", shares: 120 }
   other.place(hold)
-  expect picker.idle(1s).contains("Tesla Inc. 300 120 180")
+  expect picker.idle(1s).contains("Tesla Inc. 300 120 0 180")
   other.release(hold)
-  expect picker.idle(1s).contains("Tesla Inc. 300 0 300")
+  expect picker.idle(1s).contains("Tesla Inc. 300 0 0 300")
 }
 
 test "a security that has left the file stays on the screen until its hold is released" {
@@ -368,7 +386,8 @@ test "a security that has left the file stays on the screen until its hold is re
   _ = picker.press("tsla\rA\r120\r")
   Fs.write_file("approvals.csv", samples.header)
   screen = picker.idle(1s)
-  expect screen.contains("TSLA Tesla Inc. 0 120 0") and screen.contains("None in the approval file")
+  expect screen.contains("TSLA Tesla Inc. 0 120 0 0")
+    and screen.contains("None in the approval file")
   expect picker.press("\t\ry").contains("0 matches")
 }
 
@@ -388,7 +407,7 @@ test "Ctrl-R reloads at once, and a warning stays until a bad file is mended" {
   expect picker.press("\x12").contains("Can't load the approvals")
   picker.session.advance(1m)
   screen = picker.press("")
-  expect screen.contains("line 2") and screen.contains("Tesla Inc. 300 0 300")
+  expect screen.contains("line 2") and screen.contains("Tesla Inc. 300 0 0 300")
 
   Fs.write_file("approvals.csv", samples.approvals)
   expect not picker.press("\x12").contains("Can't load")
@@ -411,7 +430,7 @@ test "a second picker's start doesn't wipe out the holds of a file that was dele
   expect Picker.start() fails desk.FileProblem { .. }
 
   screen = picker.idle(1s)
-  expect screen.contains("Tesla Inc. 1,000 900 100") and screen.contains("Can't load the holds")
+  expect screen.contains("Tesla Inc. 1,000 900 0 100") and screen.contains("Can't load the holds")
   expect picker.press("\rB\r1\r").contains("Can't save the holds") and not io.exists("holds.csv")
   _ = picker.press(escape)
 
@@ -428,12 +447,12 @@ test "a holds file that's cut short frees no shares, and isn't saved over" {
   cut = "{samples.no_holds}A,TSLA,9"
   Fs.write_file("holds.csv", cut)
   screen = picker.idle(1s)
-  expect screen.contains("Tesla Inc. 1,000 900 100") and screen.contains("Can't load the holds")
+  expect screen.contains("Tesla Inc. 1,000 900 0 100") and screen.contains("Can't load the holds")
 
   expect picker.press("\rB\r1\r").contains("Can't save the holds")
   expect not picker.press(escape).contains("Can't save the holds")
   after = picker.press("\t\t\ry")
-  expect after.contains("Can't save the holds") and after.contains("Tesla Inc. 1,000 900 100")
+  expect after.contains("Can't save the holds") and after.contains("Tesla Inc. 1,000 900 0 100")
   expect Fs.files["holds.csv"] == cut
 }
 
@@ -458,7 +477,7 @@ test "whatever is typed, on any screen, the file has the holds that are shown" (
   var picker = Picker.start()
   picker.session.resize((Int(columns) % 100 + 1, Int(rows) % 30 + 1))
   for action in actions.first_items(30) { _ = picker.press(keys_for(action)) }
-  expect hold_file.parse(Fs.files["holds.csv"]) == picker.app.desk.book.all_holds()
+  expect hold_file.parse(Fs.files["holds.csv"]).holds == picker.app.desk.book.all_holds()
 }
 
 // There are few tickers, orders and times, so that random steps often meet.
@@ -501,7 +520,7 @@ fn Day.is_listed(self, ticker: Few) -> Bool {
 fn Day.figures(self) -> List<Text> {
   var lines = List<Text>()
   for ticker in 0..=2 {
-    counts = [@approved(ticker), @held(ticker), @usable(ticker)].map(it => it.with_commas())
+    counts = [@approved(ticker), @held(ticker), 0, @usable(ticker)].map(it => it.with_commas())
     if @is_listed(ticker) { lines.push("T{ticker} {counts.join(" ")}") }
   }
 
@@ -574,7 +593,7 @@ test "through a day shared with another picker, the screen and the file agree wi
     _ = picker.press(escape)
     picker.pass(1s)
     expect figures(picker.press("")) == day.figures()
-    expect hold_file.parse(Fs.files["holds.csv"]).sorted_by(it => it.order[..])
+    expect hold_file.parse(Fs.files["holds.csv"]).holds.sorted_by(it => it.order[..])
       == day.orders.sorted_by(it => it.id).map(it => it.hold())
   }
 }
