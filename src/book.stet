@@ -6,7 +6,8 @@ import idmap { Groups, Id, IdMap, NamedIdMap }
 import unicode
 import ./record { Part, Record, sold_in }
 
-// A ticker or an order's ID. These are compared exactly, so a stray space would make another one.
+// A ticker, a lender or an order's ID. These are compared exactly, so a stray space would make
+// another one.
 pub type Symbol = Text where not it.is_empty() and unicode.trim(it) == it
 
 // Trims the text, and returns none if it's blank.
@@ -19,7 +20,7 @@ pub type HeldShares = Int where it >= 1
 pub type Total = i128
 
 pub data Security { ticker: Symbol, issuer: Text }
-pub data Approval { lender: Text, shares: Shares, expires: Moment }
+pub data Approval { lender: Symbol, shares: Shares, expires: Moment }
 
 // An approval and the security that it's for, as the approval file gives them.
 pub data Listing { security: Security, approval: Approval }

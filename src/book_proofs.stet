@@ -7,7 +7,7 @@ spec fn approvals_in(listings: [Listing], ticker: Text) -> [Approval] {
 
 // Every link has an approval, but a spec function needs a value for any id.
 spec fn Book.approval_at(self, id: Id<Approval>) -> Approval {
-  @approvals.get(id) else Approval { lender: "", shares: 0, expires: Moment.epoch() }
+  @approvals.get(id) else Approval { lender: "?", shares: 0, expires: Moment.epoch() }
 }
 
 spec fn Book.linked_approvals(self, ticker: Text) -> [Approval] {
