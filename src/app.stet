@@ -2,7 +2,7 @@
 import idmap { Id }
 import unicode
 import zone { Zone }
-import ./book { HeldShares, Hold, Refusal, Security, parse_symbol }
+import ./book { Chosen, HeldShares, Hold, Refusal, Security, parse_symbol }
 import ./desk { Desk, FileProblem }
 import ./search { Search }
 import ./wording
@@ -34,7 +34,7 @@ pub data App {
   selected_order: Text = "",
   form: HoldForm? = none,
   // The hold that the trader is being asked about.
-  releasing: Hold? = none,
+  releasing: Chosen? = none,
   notice: Notice? = none,
 }
 
@@ -69,6 +69,8 @@ pub fn App.search(edit self) {
 pub fn App.refresh(edit self) {
   @desk.refresh()
   if @ranked_revision == @desk.revision { return }
+
+  if edit @releasing is some(chosen) { chosen.watch(@desk.book) }
 
   before = @selected_security()
   @rank()
@@ -140,7 +142,7 @@ pub fn App.confirm_release(edit self) {
     return @refresh()
   }
 
-  @notify("Released {wording.hold(asked)}.")
+  @notify("Released {wording.hold(asked.hold)}.")
   @refresh()
 }
 

@@ -27,7 +27,12 @@ pub data Listing { security: Security, approval: Approval }
 
 pub data Hold { order: Symbol, ticker: Symbol, shares: HeldShares }
 
-pub type Refusal = already_held(Hold) | too_few_usable(Total) | not_held
+// A hold as it was when a trader chose it. Since its ID may be used again, an equal hold isn't
+// always the same one. So this counts its order's parts too, and remembers any change that has been
+// seen.
+pub data Chosen { hold: Hold, part_count: Size, is_outdated: Bool = false }
+
+pub type Refusal = already_held(Hold) | too_few_usable(Total) | not_held | changed(Hold)
 
 pub fn Approval.is_live(self, now: Moment) -> Bool { now < @expires }
 
@@ -216,6 +221,28 @@ pub fn Book.place(edit self, hold: Hold, now: Moment) {
   } by {
     one_more_hold(self, old self, id, other)
   }
+}
+
+fn Book.find_hold(self, order: Str) -> Hold? { @holds.at(try @holds.find(order)) }
+
+pub fn Book.choose(self, hold: Hold) -> Chosen {
+  Chosen { hold, part_count: @record.parts.count(it => it.order == hold.order) }
+}
+
+// Marks the chosen hold as outdated, if it isn't in this book.
+pub fn Chosen.watch(edit self, book: Book) {
+  if book.find_hold(@hold.order) != @hold { @is_outdated = true }
+}
+
+// Fails if the hold has gone or changed since it was chosen.
+pub fn Book.check(self, chosen: Chosen) {
+  claim succeeds
+    == (@hold_for(chosen.hold.order) == chosen.hold
+      and @record.parts.count(it => it.order == chosen.hold.order) == chosen.part_count
+      and not chosen.is_outdated)
+
+  hold = @find_hold(chosen.hold.order) else fail Refusal.not_held
+  if @choose(hold) != chosen { fail Refusal.changed(hold) }
 }
 
 // Removes the order's hold, and returns it.

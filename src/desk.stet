@@ -3,7 +3,7 @@
 import error
 import io
 import ./approval_file
-import ./book { Book, Hold, Refusal, approved_in, held_in }
+import ./book { Book, Chosen, Hold, Refusal, approved_in, held_in }
 import ./hold_file
 import ./record { sold_in }
 
@@ -191,11 +191,11 @@ pub fn Desk.place(edit self, hold: Hold) {
 
 // Releases the hold that the trader was shown, and not one that another picker has put in its
 // place.
-pub fn Desk.release(edit self, hold: Hold) {
+pub fn Desk.release(edit self, chosen: Chosen) {
   // It saves what it read, less exactly this hold.
   claim before hold_file.encode(holds, parts) {
     last hold_file.parse returned saved
-      and is_permutation(holds + [hold], saved.holds)
+      and is_permutation(holds + [chosen.hold], saved.holds)
       and parts == saved.parts
   }
 
@@ -206,7 +206,8 @@ pub fn Desk.release(edit self, hold: Hold) {
   claim if fails { identical(@book, old @book) }
 
   @change_holds((edit draft) => {
-    if draft.book.release(hold.order) != hold { fail Refusal.not_held }
+    draft.book.check(chosen)
+    _ = draft.book.release(chosen.hold.order)
   })
 }
 

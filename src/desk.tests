@@ -14,12 +14,16 @@ fn Desk.usable(self, ticker: Str) -> i128 { @book.usable(id_of(@book, ticker), C
 
 fn tesla(order: Str, shares: book.HeldShares) -> Hold { Hold { order, ticker: "TSLA", shares } }
 
+fn unfilled(order: Str, shares: book.HeldShares) -> Chosen {
+  Chosen { hold: tesla(order, shares), part_count: 0 }
+}
+
 test "a hold and its release both last through a restart" {
   var desk = open_desk()
   desk.place(tesla("A", 100))
   desk.place(tesla("B", 50))
   expect open_desk().usable("TSLA") == 150
-  desk.release(tesla("A", 100))
+  desk.release(unfilled("A", 100))
   expect desk.usable("TSLA") == 250 and open_desk().usable("TSLA") == 250
 }
 
@@ -50,7 +54,7 @@ test "a hold and a release keep the fills that were saved since the last reload,
   expect desk.place(tesla("A", 101)) fails Refusal.too_few_usable(100)
   desk.place(tesla("A", 100))
   expect Fs.files["holds.csv"] == "{fills}A,TSLA,100,,,\n"
-  desk.release(tesla("A", 100))
+  desk.release(desk.book.choose(tesla("A", 100)))
   expect Fs.files["holds.csv"] == fills
 }
 
@@ -58,16 +62,16 @@ test "a picker whose screen is out of date can't take shares that another has" {
   var first = open_desk(), second = open_desk()
   first.place(tesla("A", 200))
   expect second.place(tesla("B", 200)) fails Refusal.too_few_usable(100)
-  second.release(tesla("A", 200))
-  expect first.release(tesla("A", 200)) fails Refusal.not_held
+  second.release(unfilled("A", 200))
+  expect first.release(unfilled("A", 200)) fails Refusal.not_held
 }
 
 test "a hold that has been placed again isn't released in the old one's name" {
   var first = open_desk(), second = open_desk()
   first.place(tesla("A", 200))
-  second.release(tesla("A", 200))
+  second.release(unfilled("A", 200))
   second.place(tesla("A", 250))
-  expect first.release(tesla("A", 200)) fails Refusal.not_held
+  expect first.release(unfilled("A", 200)) fails Refusal.changed(tesla("A", 250))
   expect open_desk().usable("TSLA") == 50
 }
 
@@ -76,7 +80,7 @@ test "a change that can't be saved isn't made" {
   desk.place(tesla("A", 100))
   Fs.free_bytes = 0
   expect desk.place(tesla("B", 100)) fails FileProblem { .. }
-  expect desk.release(tesla("A", 100)) fails FileProblem { .. }
+  expect desk.release(unfilled("A", 100)) fails FileProblem { .. }
   expect desk.usable("TSLA") == 200
 }
 
@@ -90,7 +94,7 @@ test "a holds file that's damaged or gone is never started afresh under a runnin
 
   io.remove("holds.csv")
   expect desk.place(tesla("A", 1)) fails FileProblem { .. }
-  expect desk.release(tesla("A", 1)) fails FileProblem { .. }
+  expect desk.release(unfilled("A", 1)) fails FileProblem { .. }
   expect not io.exists("holds.csv")
 }
 
@@ -164,7 +168,7 @@ test "while the approval file is bad or gone, holds can be released but not plac
   if each(true, false) { approve_tesla("lots") } else { io.remove("approvals.csv") }
 
   expect desk.place(tesla("B", 1)) fails FileProblem { .. }
-  desk.release(tesla("A", 100))
+  desk.release(unfilled("A", 100))
   desk.refresh()
   expect desk.problem() is not none and desk.usable("TSLA") == 300
 
@@ -176,7 +180,7 @@ test "while the approval file is bad or gone, holds can be released but not plac
 test "another picker's release is seen, though it puts the file back as it was" {
   var first = open_desk(), second = open_desk()
   first.place(tesla("A", 100))
-  second.release(tesla("A", 100))
+  second.release(unfilled("A", 100))
   first.refresh()
   expect first.usable("TSLA") == 300
 }
@@ -204,7 +208,7 @@ test "whatever fails, traders never hold too much, and no granted hold is lost" 
 
 fn is_released(hold: Hold) -> Bool {
   var desk = open_desk() catch _ { return false }
-  desk.release(hold) catch _ { return false }
+  desk.release(Chosen { hold, part_count: 0 }) catch _ { return false }
   true
 }
 
@@ -298,10 +302,13 @@ test "a hold or a release waits 3 seconds for another picker, and no longer" {
   var desk = open_desk()
   behind_another_picker(2900ms, () => desk.place(tesla("A", 100)))
   expect behind_another_picker(3100ms, () => desk.place(tesla("B", 1))) fails FileProblem { .. }
-  expect behind_another_picker(3100ms, () => desk.release(tesla("A", 100))) fails FileProblem { .. }
+  expect behind_another_picker(3100ms, () => desk.release(unfilled("A", 100))) fails FileProblem {
+    ..,
+  }
+
   expect open_desk().book.all_holds() == [tesla("A", 100)]
 
-  behind_another_picker(2900ms, () => desk.release(tesla("A", 100)))
+  behind_another_picker(2900ms, () => desk.release(unfilled("A", 100)))
   expect open_desk().book.all_holds().is_empty()
 }
 

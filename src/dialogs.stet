@@ -37,7 +37,7 @@ fn field(name: Str, edit value: Text) -> Bool {
 
 // A released hold may not be had again, so this asks first.
 pub fn release_question(edit app: App) {
-  hold = app.releasing else return
+  hold = app.releasing?.hold else return
   ui.dialog("release", "Order filled or canceled?", width: :fixed(60), () => {
     ui.text("Release {wording.hold(hold)}?")
     ui.separator()

@@ -194,7 +194,9 @@ fn holds_panel(edit app: App, security: Id<Security>, now: Moment) {
     })
 
     app.selected_order = holds[selected].order
-    if ui.is_pressed(:enter, help: "release") { app.releasing = holds[selected] }
+    if ui.is_pressed(:enter, help: "release") {
+      app.releasing = app.desk.book.choose(holds[selected])
+    }
 
     uncovered = app.desk.book.uncovered(security, now)
     if uncovered > 0 {

@@ -314,9 +314,26 @@ test "y releases nothing if another picker has changed the hold behind the quest
   _ = picker.press("\rB\r500\r\t\t\r")
   Fs.write_file("holds.csv", "order,ticker,shares\nB,AAPL,600\n")
   screen = picker.press("y")
-  expect screen.contains("already been released")
+  expect screen.contains("That hold has changed")
     and screen.contains("Apple Inc. 7,000 600 0 6,400")
   expect Fs.files["holds.csv"] == "order,ticker,shares\nB,AAPL,600\n"
+}
+
+test "y says that the hold has gone, if it has" {
+  var picker = Picker.start()
+  _ = picker.press("\rB\r500\r\t\t\r")
+  Fs.write_file("holds.csv", samples.no_holds)
+  expect picker.press("y").contains("That hold has gone.")
+}
+
+test "y doesn't release an equal hold that was placed after the first was seen to go" {
+  var picker = Picker.start()
+  _ = picker.press("\rB\r500\r\t\t\r")
+  held = io.read("holds.csv")
+  io.save("holds.csv", samples.no_holds)
+  _ = picker.idle(1s)
+  io.save("holds.csv", held)
+  expect picker.press("y").contains("That hold has changed") and Fs.files["holds.csv"] == held
 }
 
 test "the selected hold stays selected when another picker releases the one above it" {
@@ -377,7 +394,7 @@ test "another picker's holds and releases show within a second" {
   hold = book.Hold { order: "A", ticker: "TSLA", shares: 120 }
   other.place(hold)
   expect picker.idle(1s).contains("Tesla Inc. 300 120 0 180")
-  other.release(hold)
+  other.release(other.book.choose(hold))
   expect picker.idle(1s).contains("Tesla Inc. 300 0 0 300")
 }
 
@@ -578,7 +595,7 @@ test "through a day shared with another picker, the screen and the file agree wi
         day.orders.retain(it => it.id != order.id)
       }
       :release_elsewhere(ticker) => if day.orders_for(ticker).last() is some(order) {
-        other.release(order.hold())
+        other.release(other.book.choose(order.hold()))
         day.orders.retain(it => it.id != order.id)
       }
       :next_hour => {
