@@ -4,6 +4,7 @@ part book_proofs
 
 import idmap { Groups, Id, IdMap, NamedIdMap }
 import unicode
+import ./charging { Fill }
 import ./record { Part, Record, sold_in }
 
 // A ticker, a lender or an order's ID. These are compared exactly, so a stray space would make
@@ -32,7 +33,12 @@ pub data Hold { order: Symbol, ticker: Symbol, shares: HeldShares }
 // seen.
 pub data Chosen { hold: Hold, part_count: Size, is_outdated: Bool = false }
 
-pub type Refusal = already_held(Hold) | too_few_usable(Total) | not_held | changed(Hold)
+pub type Refusal =
+  | already_held(Hold)
+  | too_few_usable(Total)
+  | too_few_held(HeldShares)
+  | not_held
+  | changed(Hold)
 
 pub fn Approval.is_live(self, now: Moment) -> Bool { now < @expires }
 
@@ -275,6 +281,20 @@ pub fn Book.release(edit self, order: Str) -> Hold {
   }
 
   hold
+}
+
+// Moves shares from the order's hold to the record.
+pub fn Book.fill(edit self, order: Str, shares: HeldShares, now: Moment) {
+  id = @holds.find(order) else fail Refusal.not_held
+  hold = @holds.at(id)
+  if shares > hold.shares { fail Refusal.too_few_held(hold.shares) }
+
+  security = @hold_links.owner_of(id) else panic("each hold has a security")
+  fill = Fill { time: now, order: hold.order, ticker: hold.ticker, shares }
+  parts = charging.charge(fill, @approvals_of(security), @record.parts)
+  if shares == hold.shares { _ = @release(order) } else { @holds.at(id).shares -= shares }
+
+  @replace_record(@record.parts + parts)
 }
 
 // Puts these approvals in place of all the earlier ones. A security is never removed, so that an id

@@ -87,6 +87,20 @@ test "sold shares leave holds uncovered, but never more than is held" {
   }
 }
 
+test "a fill takes no more than is held, and the last of it frees the order's ID" {
+  var book = book_of(samples.approvals)
+  (apple, now) = (id_of(book, "AAPL"), at("10:00:00"))
+  book.place(apple_hold("A", 600), now)
+  expect book.fill("A", 601, now) fails :too_few_held(600)
+  book.fill("A", 250, now)
+  expect book.all_holds() == [apple_hold("A", 350)]
+  book.fill("A", 350, now)
+  expect book.all_holds().is_empty()
+  expect book.fill("A", 1, now) fails :not_held
+  book.place(apple_hold("A", 1), now)
+  expect book.sold(apple, now) == 600 and book.usable(apple, now) == 6399
+}
+
 // There are few tickers, orders and times, so that random steps often meet.
 type Few = Int where 0 <= it <= 2
 type Count = Int where 1 <= it <= 6

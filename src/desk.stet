@@ -3,7 +3,7 @@
 import error
 import io
 import ./approval_file
-import ./book { Book, Chosen, Hold, Refusal, approved_in, held_in }
+import ./book { Book, Chosen, HeldShares, Hold, Refusal, Shares, approved_in, held_in }
 import ./hold_file
 import ./record { sold_in }
 
@@ -189,6 +189,21 @@ pub fn Desk.place(edit self, hold: Hold) {
   })
 }
 
+// Records a fill of the hold that the trader was shown, and returns how many shares weren't
+// covered. Like a new hold, it's judged by the approvals and the time after the wait for other
+// pickers.
+pub fn Desk.fill(edit self, chosen: Chosen, shares: HeldShares) -> Shares {
+  @change_holds((edit draft) => {
+    draft.book.check(chosen)
+    draft.follow_approvals()
+    if draft.problem() is some(message) { fail FileProblem { message } }
+    draft.book.fill(chosen.hold.order, shares, Clock.now())
+  })
+
+  last = @book.record.parts.last() else panic("a fill has a part")
+  if last.lender is none { last.shares } else { 0 }
+}
+
 // Releases the hold that the trader was shown, and not one that another picker has put in its
 // place.
 pub fn Desk.release(edit self, chosen: Chosen) {
@@ -216,7 +231,7 @@ pub fn Desk.release(edit self, chosen: Chosen) {
 fn Desk.change_holds(edit self, change: readonly fn(edit Desk) fails Refusal | FileProblem) {
   var draft = self
   io.update(@holds.path, wait: max_wait, contents => {
-    // These are the bytes that the claims of `place` and `release` speak of.
+    // These are the bytes that the claims of `place`, `fill` and `release` speak of.
     claim if succeeds {
       last hold_file.parse(parsed) returned _
         and contents == parsed

@@ -333,3 +333,146 @@ test "nothing is granted if the approval file goes bad during the wait for anoth
     },
   ) fails FileProblem { .. }
 }
+
+// Returns what's saved: each hold's shares, and each part's shares and lender.
+fn saved_shares() -> (List<Int>, List<Text>) {
+  saved = hold_file.parse(Fs.files["holds.csv"])
+  (
+    saved.holds.map(it => Int(it.shares)),
+    saved.parts.map(it => "{it.shares} {it.lender else "uncovered"}"),
+  )
+}
+
+fn desk_holding(shares: book.HeldShares) -> Desk {
+  var desk = open_desk()
+  desk.place(tesla("A", shares))
+  desk
+}
+
+test "another picker's fills use up an approval's room, with no need to reload" {
+  var first = desk_holding(200), second = open_desk()
+  second.place(tesla("B", 100))
+  expect second.fill(unfilled("B", 100), 100) == 0
+  Fs.write_file("approvals.csv", samples.approvals.replace(",300,", ",250,"))
+  expect first.fill(unfilled("A", 200), 200) == 50
+  expect saved_shares() == ([], ["100 Northbank", "150 Northbank", "50 uncovered"])
+}
+
+test "an approval's room lasts through a restart, though its expiry has a fraction of a second" {
+  row = "TSLA,Tesla,Elm,300,2027-01-07T16:00:00.1234567Z\n"
+  io.save("approvals.csv", header + row)
+  var first = desk_holding(300)
+  _ = first.fill(unfilled("A", 300), 200)
+  io.save("approvals.csv", header + row.replace("300", "250"))
+  var second = open_desk()
+  expect second.fill(second.book.choose(tesla("A", 100)), 100) == 50
+}
+
+test "an equal hold that's placed after a fill isn't taken for the one that was filled" {
+  var first = desk_holding(100), second = open_desk()
+  chosen = first.book.choose(tesla("A", 100))
+  _ = second.fill(chosen, 100)
+  expect first.fill(chosen, 100) fails Refusal.not_held
+  second.place(tesla("A", 100))
+  expect first.fill(chosen, 100) fails Refusal.changed(_)
+  expect first.release(chosen) fails Refusal.changed(_)
+  expect saved_shares() == ([100], ["100 Northbank"])
+}
+
+type Trouble = bad_approvals | no_approvals | cut_holds | no_holds | full_disk
+
+test "a fill changes nothing while either file is bad or missing, or the disk is full" {
+  var desk = desk_holding(100)
+  match each(Trouble.all) {
+    :bad_approvals => approve_tesla("lots")
+    :no_approvals => io.remove("approvals.csv")
+    :cut_holds => io.save("holds.csv", "{samples.no_holds}A,TSLA,100")
+    :no_holds => io.remove("holds.csv")
+    :full_disk => Fs.free_bytes = 0
+  }
+
+  before = copy Fs.files
+  expect desk.fill(unfilled("A", 100), 40) fails FileProblem { .. }
+  expect Fs.files == before and desk.book.all_holds() == [tesla("A", 100)]
+  expect desk.book.record.parts.is_empty()
+}
+
+test "a fill waits 3 seconds for another picker, and no longer" {
+  var desk = desk_holding(100)
+  expect behind_another_picker(3100ms, () => {
+    _ = desk.fill(unfilled("A", 100), 1)
+  }) fails FileProblem { .. }
+
+  behind_another_picker(2900ms, () => { _ = desk.fill(unfilled("A", 100), 2) })
+  expect saved_shares() == ([98], ["2 Northbank"])
+}
+
+test "a fill isn't charged to an approval that expires during the wait for another picker" {
+  io.save("approvals.csv", samples.north_thousand)
+  var desk = desk_holding(600)
+  Clock.ms = at("15:59:58").ms()  // The fill is entered a second from now.
+  behind_another_picker(2s, () => { _ = desk.fill(unfilled("A", 600), 600) })
+  expect saved_shares() == ([], ["600 uncovered"])
+  expect desk.book.record.parts[0].time.round_down(1s) == at("16:00:01")
+}
+
+test "a fill goes by an approval that's cut during the wait for another picker" {
+  var desk = desk_holding(100)
+  _ = tasks.all(
+    () => behind_another_picker(2s, () => { _ = desk.fill(unfilled("A", 100), 100) }),
+    () => {
+      _ = tasks.sleep(2s)
+      approve_tesla("10")
+    },
+  )
+  expect saved_shares() == ([], ["10 Elm", "90 uncovered"])
+}
+
+test "a fill that's saved but reported as failed isn't recorded again by a second try" {
+  var desk = desk_holding(100)
+  Fs.syncs_before_failure = 1  // The new file is synced, but not its folder.
+  expect desk.fill(unfilled("A", 100), 40) fails FileProblem { .. }
+  expect desk.fill(unfilled("A", 100), 40) fails Refusal.changed(tesla("A", 60))
+  expect saved_shares() == ([60], ["40 Northbank"])
+}
+
+fn is_filled(chosen: Chosen, shares: book.HeldShares) -> Bool {
+  var desk = open_desk() catch _ { return false }
+  _ = desk.fill(chosen, shares) catch _ { return false }
+  true
+}
+
+test "of three traders who fill one hold at once, exactly one does" {
+  _ = desk_holding(100)
+  expect tasks.map([1, 2, 3], _ => is_filled(unfilled("A", 100), 30)).count(it => it) == 1
+  expect saved_shares() == ([70], ["30 Northbank"])
+}
+
+test "whatever fails, each share is either held or recorded, once, and no fill is lost" {
+  var desk = desk_holding(100)
+  desk.place(tesla("B", 100))
+  done = simulate(() => tasks.map(["A", "B", "C", "A"], order => match order {
+    "A" => is_filled(unfilled("A", 100), 30)
+    "B" => is_filled(unfilled("B", 100), 100)
+    else => is_granted(tesla("C", 100))
+  }))
+
+  Disk.restart(Sim.below(9))
+
+  saved = hold_file.parse(Fs.files["holds.csv"])
+  for (order, size, was_told) in [("A", 30, done[0] or done[3]), ("B", 100, done[1])] {
+    filled = saved.parts.filter(it => it.order == order).sum(it => it.shares)
+    expect filled + saved.holds.filter(it => it.order == order).sum(it => it.shares) == 100
+    expect filled == size or (filled == 0 and not was_told)
+  }
+
+  expect not (done[0] and done[3])
+  expect not done[2] or saved.holds.has(tesla("C", 100))
+}
+
+test "a fill that's tried again after each crash is recorded once" {
+  _ = desk_holding(100)
+  simulate(() => sim.with_crashes(() => { _ = is_filled(unfilled("A", 100), 30) }))
+  Disk.restart(Sim.below(9))
+  expect saved_shares() == ([70], ["30 Northbank"]) or saved_shares() == ([100], [])
+}

@@ -14,8 +14,8 @@ import ./desk { Desk }
 import ./hold_file
 import ./view
 
-// Nothing writes a file but these three, whose own claims say what they save.
-claim never uses files except [files.read, Desk.open, Desk.place, Desk.release]
+// Nothing writes a file but these four, whose own claims say what they save.
+claim never uses files except [files.read, Desk.open, Desk.place, Desk.fill, Desk.release]
 
 // A file is created only if the trader asked for that, and only by the name that they gave.
 claim before io.save_new(path, _, _) {

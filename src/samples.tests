@@ -20,6 +20,8 @@ pub const approvals = """
 
 pub const thousand_tesla = "{header}TSLA,Tesla Inc.,Elm,1000,2099-01-01T00:00:00Z\n"
 
+pub const north_thousand = "{header}TSLA,Tesla Inc.,North,1000,2027-01-07T16:00:00Z\n"
+
 pub const no_holds = "order,ticker,shares\n"
 
 // Returns a time on the day of the samples, such as "10:00:00".

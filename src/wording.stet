@@ -11,6 +11,7 @@ pub fn refusal(reason: Refusal) -> Text {
   match reason {
     :already_held(held) => "There's already a hold of {hold(held)}."
     :too_few_usable(usable) => "Not enough shares: {shares(usable)} usable."
+    :too_few_held(held) => "Too many shares: only {shares(held)} held."
     :not_held => "That hold has gone. It has already been released or filled."
     :changed(held) => "That hold has changed since you chose it. It's now {hold(held)}."
   }
