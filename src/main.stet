@@ -1,6 +1,7 @@
-// locate-picker [--new-holds] APPROVALS HOLDS
+// locate-picker [--new-holds | --fills] APPROVALS HOLDS
 //
-// Shows the desk's securities and their located shares until the trader quits.
+// Shows the desk's securities and their located shares until the trader quits, or prints the record
+// of fills.
 import cli
 import io
 import screen_io { ScreenIo }
@@ -11,6 +12,7 @@ import extra/term_ui as ui
 import ./app { App }
 import ./book { Book }
 import ./desk { Desk }
+import ./fill_report
 import ./hold_file
 import ./view
 
@@ -38,6 +40,7 @@ data Options {
   approvals: cli.File,  // the desk's approval file
   holds: cli.File,      // the file where holds are kept
   new_holds: Bool,      // create HOLDS first, with no holds, and refuse to start if it exists
+  fills: Bool,          // print the record of fills in HOLDS as CSV, and end
 }
 
 Options is cli.Cli { approvals as "APPROVALS", holds as "HOLDS" }
@@ -57,8 +60,29 @@ fn run_on_screen(edit app: App) -> ui.Ending {
   ending
 }
 
+// Every save replaces the whole file at once, so this needn't wait for a turn at it.
+fn print_fills(options: Options) -> u8 {
+  claim never uses files except [files.read]
+
+  if options.new_holds {
+    return io.report(1, "locate-picker: --fills can't be used with --new-holds")
+  }
+
+  saved = hold_file.parse(io.read(options.holds.path())) catch e {
+    return io.report(1, "locate-picker: Can't load the holds: {e}")
+  }
+
+  io.write_stdout(fill_report.text(saved.parts)) catch e {
+    return io.report(1, "locate-picker: Can't print the fills: {e}")
+  }
+
+  0
+}
+
 fn main() -> u8 {
   options = cli.read<Options>("locate-picker") catch e { return cli.report(e) }
+  if options.fills { return print_fills(options) }
+
   local_zone = zone.local(system.time_zone()) catch e { return io.report(1, "locate-picker: {e}") }
   desk = Desk.open(
     options.approvals.path(),

@@ -193,3 +193,56 @@ test "every notice gets its 6 seconds, whatever came before it and however long 
     },
   )
 }
+
+const fills_heading = "time,order,ticker,shares,lender,expires\n"
+
+// Runs --fills with no terminal, and returns its exit code and its output. It mustn't change a
+// file.
+fn run_fills(options: [Text] = ["--fills"]) -> (u8, Text) {
+  run_as_written()
+  (Env.arguments, Terminal.attached) = (options + ["approvals.csv", "holds.csv"], false)
+  Stdout.out.clear()
+  before = copy Fs.files
+  code = main()
+  expect Fs.files == before
+  (Env.arguments, Terminal.attached) = (["approvals.csv", "holds.csv"], true)
+  (code, Stdout.out.utf8_lossy())
+}
+
+const two_parts = """
+  order,ticker,shares,time,lender,expires
+  "B,1",TSLA,1200,2027-01-07T10:00:00.999Z,"Elm ""UK"" Ltd",2027-01-07T11:00:00.5-05:00
+  A,F,5,2020-01-07T09:00:00.000Z,,2020-01-08T09:00:00.000Z
+  A,F,30,,,
+
+  """
+
+test "--fills prints each part in the order recorded, in UTC, whatever the approval file holds" {
+  Fs.write_file("holds.csv", two_parts)
+  Env.vars["TZ"] = each("EST5", "No/Such_Zone")
+  if each(true, false) { io.remove("approvals.csv") } else { io.save("approvals.csv", "junk") }
+
+  expect run_fills()
+    == (
+      0,
+      fills_heading + """
+        2027-01-07T10:00:00Z,"B,1",TSLA,1200,"Elm ""UK"" Ltd",2027-01-07T16:00:00Z
+        2020-01-07T09:00:00Z,A,F,5,,2020-01-08T09:00:00Z
+
+        """,
+    )
+}
+
+test "--fills prints no CSV if the holds file is missing or damaged, even after good rows" {
+  io.remove("holds.csv")
+  damaged: Text? = each(none, "", two_parts + "A,F,1,,,\n", two_parts + "C,F,1,,,")
+  if damaged is some(contents) { io.save("holds.csv", contents) }
+
+  expect run_fills() == (1, "") and Log.lines.any(it => it.contains("Can't load the holds"))
+}
+
+test "--fills is refused with --new-holds, whether or not the holds file exists" {
+  if each(true, false) { io.remove("holds.csv") }
+  expect run_fills(["--fills", "--new-holds"]) == (1, "")
+  expect Log.lines == ["locate-picker: --fills can't be used with --new-holds"]
+}
