@@ -15,6 +15,10 @@ pub data HoldForm {
   problem: Text = "",
 }
 
+// A fill that's being typed, for the hold as it was when the form opened.
+pub data FillForm { chosen: Chosen, shares: Text = "", problem: Text = "" }
+
+const not_shares = "Shares must be a whole number, 1 or more."
 const notice_time = 6s
 
 // What the last action came to, and when it was over.
@@ -33,6 +37,7 @@ pub data App {
   // The order whose hold is selected. Its row changes as other holds come and go.
   selected_order: Text = "",
   form: HoldForm? = none,
+  filling: FillForm? = none,
   // The hold that the trader is being asked about.
   releasing: Chosen? = none,
   notice: Notice? = none,
@@ -70,6 +75,7 @@ pub fn App.refresh(edit self) {
   @desk.refresh()
   if @ranked_revision == @desk.revision { return }
 
+  if edit @filling is some(form) { form.chosen.watch(@desk.book) }
   if edit @releasing is some(chosen) { chosen.watch(@desk.book) }
 
   before = @selected_security()
@@ -112,7 +118,7 @@ pub fn App.submit_form(edit self) {
   }
 
   shares = parse_shares(unicode.trim(form.shares)) else {
-    form.problem = "Shares must be a whole number, 1 or more."
+    form.problem = not_shares
     return
   }
 
@@ -128,6 +134,35 @@ pub fn App.submit_form(edit self) {
 
   @form = none
   @notify("Held {wording.hold(hold)}.")
+  @refresh()
+}
+
+// Records the form's fill. If that's refused, the form stays open and says why, unless its hold has
+// changed or gone, which no second try could mend.
+pub fn App.submit_fill(edit self) {
+  edit form = @filling else return
+  (hold, typed) = (form.chosen.hold, unicode.trim(form.shares))
+  shares = (if typed.is_empty() { some(hold.shares) } else { parse_shares(typed) }) else {
+    form.problem = not_shares
+    return
+  }
+
+  uncovered = @desk.fill(form.chosen, shares) catch e {
+    form.problem = match e {
+      Refusal(refusal) => wording.refusal(refusal)
+      FileProblem(problem) => problem.message
+    }
+
+    if e is Refusal(:not_held | :changed(_)) {
+      @notify(form.problem)
+      @filling = none
+    }
+
+    return @refresh()
+  }
+
+  @notify(wording.fill(Hold { ..hold, shares }, uncovered))
+  @filling = none
   @refresh()
 }
 

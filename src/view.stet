@@ -2,7 +2,7 @@
 import idmap { Id }
 import extra/term_ui as ui
 import extra/tui { Run, Style }
-import ./app { App }
+import ./app { App, FillForm }
 import ./book { Security, Total }
 import ./dialogs
 import ./search { Search }
@@ -63,18 +63,19 @@ pub fn show(edit app: App) {
   if ui.is_pressed(:char('q'), mods: :ctrl, help: "quit") { ui.quit() }
   ui.key_help()
   dialogs.hold_form(edit app, now)
+  dialogs.fill_form(edit app)
   dialogs.release_question(edit app)
 }
 
 fn status(app: App) {
   if app.desk.problem() is some(problem) {
-    ui.text("Figures may be out of date, and new holds are refused. {problem}", style: alarming)
+    ui.text("Figures may be out of date, so no new holds or fills. {problem}", style: alarming)
   }
 
   if app.current_notice() is some(notice) { return ui.text(notice, style: Style { bold: true }) }
 
   hint = if ui.has_focus("search") {
-    "Up and Down select. Enter places a hold. To release one, Tab to it."
+    "Up and Down select. Enter places a hold. To fill or release one, Tab to it."
   } else {
     "Up and Down select. Tab goes to the next panel."
   }
@@ -196,6 +197,10 @@ fn holds_panel(edit app: App, security: Id<Security>, now: Moment) {
     app.selected_order = holds[selected].order
     if ui.is_pressed(:enter, help: "release") {
       app.releasing = app.desk.book.choose(holds[selected])
+    }
+
+    if ui.is_pressed(:char('f'), help: "fill") {
+      app.filling = FillForm { chosen: app.desk.book.choose(holds[selected]) }
     }
 
     uncovered = app.desk.book.uncovered(security, now)

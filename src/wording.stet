@@ -1,11 +1,15 @@
 // How numbers, names, times and refusals are written on the screen.
 import unicode
 import extra/tui
-import ./book { Hold, Refusal, Total }
+import ./book { Hold, Refusal, Shares, Total }
 
 pub fn shares(count: Total) -> Text { "{count}".with_commas() }
 
 pub fn hold(held: Hold) -> Text { "{shares(held.shares)} {held.ticker} for order {held.order}" }
+
+pub fn fill(filled: Hold, uncovered: Shares) -> Text {
+  "Filled {hold(filled)}.{if uncovered > 0 { " {shares(uncovered)} not covered." } else { "" }}"
+}
 
 pub fn refusal(reason: Refusal) -> Text {
   match reason {
