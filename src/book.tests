@@ -110,10 +110,18 @@ type Step =
   | reload(List<Row>)
   | place(order: Few, ticker: Few, shares: Count)
   | release(order: Few)
+  | fill(order: Few, shares: Count)
   | set_clock(hour: Few)
 
 // The spec's rules, over plain lists.
-data Model { rows: List<Row> = [], holds: List<Hold> = [], hour: Int = 0 }
+data Model {
+  rows: List<Row> = [],
+  holds: List<Hold> = [],
+  sold: List<SoldShare> = [],
+  hour: Int = 0,
+}
+
+data SoldShare { ticker: Text, until: Int }
 
 fn Model.usable(self, ticker: Few) -> Int {
   var shares = 0
@@ -125,7 +133,21 @@ fn Model.usable(self, ticker: Few) -> Int {
     if hold.ticker == "T{ticker}" { shares -= hold.shares }
   }
 
+  shares -= @sold.count(it => it.ticker == "T{ticker}" and @hour < it.until)
   if shares < 0 { 0 } else { shares }
+}
+
+// Sells a share from the earliest hour that has one left. An uncovered one outlasts every hour.
+fn Model.sell_one(edit self, ticker: Str) {
+  hours =
+    @rows.filter(row => "T{row.ticker}" == ticker and row.hour > @hour).map(row => Int(row.hour))
+  until = hours
+    .filter(hour => {
+      @rows.filter(it => "T{it.ticker}" == ticker and it.hour == hour).sum(it => it.shares)
+        > @sold.count(it => it.ticker == ticker and it.until == hour)
+    })
+    .min()
+  @sold.push(SoldShare { ticker, until: until else 24 })
 }
 
 fn is_accepted<E>(action: fn() fails E) -> Bool {
@@ -155,6 +177,18 @@ test "a Book agrees with plain lists" (first: List<Row>, steps: List<Step>) {
         is_held = model.holds.any(it => it.order == "O{order}")
         expect is_accepted(() => { _ = book.release("O{order}") }) == is_held
         model.holds.retain(it => it.order != "O{order}")
+      }
+      :fill(order, shares) => {
+        found = model.holds.find_where(it => it.order == "O{order}" and shares <= it.shares)
+        expect is_accepted(() => book.fill("O{order}", shares, at("0{model.hour}:00:00")))
+          == (found is not none)
+        if found is some(index) {
+          hold = model.holds.remove(index)
+          for _ in 0..shares { model.sell_one(hold.ticker) }
+          if shares < hold.shares {
+            model.holds.push(Hold { ..hold, shares: hold.shares - shares })
+          }
+        }
       }
       :set_clock(hour) => model.hour = hour
     }

@@ -246,3 +246,46 @@ test "--fills is refused with --new-holds, whether or not the holds file exists"
   expect run_fills(["--fills", "--new-holds"]) == (1, "")
   expect Log.lines == ["locate-picker: --fills can't be used with --new-holds"]
 }
+
+test "with a bad approval file, a fill is refused, but a release and --fills still work" {
+  run_as_written()
+  Fs.write_file("approvals.csv", samples.thousand_tesla)
+  _ = first_screen(then: "\rA\r600\r\t\tf100\r")
+  (_, printed) = run_fills()
+  expect printed.lines().size == 2 and printed.ends_with(",A,TSLA,100,Elm,2099-01-01T00:00:00Z\n")
+
+  Stdin.after(2s, "\t\tf100\r")
+  Stdin.after(4s, "\x1b")
+  Stdin.after(5s, "\ry")
+  Stdin.after(7s, "\x11")
+  _ = tasks.all(
+    () => main(),
+    () => {
+      _ = tasks.sleep(1s)
+      Fs.write_file(
+        "approvals.csv",
+        "{samples.thousand_tesla}F,Ford,Elm,lots,2099-01-01T00:00:00Z\n",
+      )
+      _ = tasks.sleep(2s)
+      expect screen().contains("Record a fill")
+        and Fs.files["holds.csv"].ends_with("A,TSLA,500,,,\n")
+      _ = tasks.sleep(3s)
+      expect screen().contains("Released 500 TSLA")
+    },
+  )
+  expect run_fills() == (0, printed)
+}
+
+test "a holds file from before fills opens, takes one, and is refused if it then loses a byte" {
+  run_as_written()
+  Fs.write_file("approvals.csv", samples.thousand_tesla)
+  Fs.write_file("holds.csv", "order,ticker,shares\nA,TSLA,900\n")
+  expect run_fills() == (0, fills_heading)
+  expect first_screen(then: "\t\tf1\r").contains("Tesla Inc. 1,000 900 0 100")
+  expect first_screen().contains("Tesla Inc. 1,000 899 1 100")
+
+  var cut = io.read("holds.csv")
+  _ = cut.pop()
+  io.save("holds.csv", cut)
+  expect main() == 1 and run_fills() == (1, "") and Fs.files["holds.csv"] == cut
+}

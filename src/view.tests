@@ -627,6 +627,18 @@ test "a fill is refused if its hold has gone, even if an equal one has come" {
   expect not screen.contains("Record a fill") and Fs.files["holds.csv"] == before
 }
 
+test "a fill is refused while the approval file is bad, and the record stays as it was" {
+  approve([north])
+  var picker = Picker.holding(600)
+  _ = picker.press("f100\r")
+  approve([north, "Elm,lots,2027-01-07T16:00:00Z"])
+  one_row: List<Text> = ["2027-01-07T10:00:00Z,A,TSLA,100,North,2027-01-07T16:00:00Z"]
+  expect not picker.press("f200\r").contains("Filled 200") and recorded() == one_row
+  _ = picker.press(escape)
+  expect picker.tesla() == "1,000 500 100 400"
+  expect picker.press("\ry").contains("Released 500 TSLA") and recorded() == one_row
+}
+
 test "a fill that's refused for a bad approval file can be entered again once that's mended" {
   approve([north])
   var picker = Picker.holding(600)
@@ -647,7 +659,7 @@ test "f is offered only in the holds panel, and shows the selected order's whole
   expect picker.press(" 1,200 \r").contains("Filled 1,200 AAPL for order {id}.")
 }
 
-type Action = letter | digit | enter | tab | down | escape | yes | place
+type Action = letter | digit | enter | tab | down | escape | yes | place | fill
 
 table keys_for(action: Action) -> Str {
   :letter => "a"
@@ -658,9 +670,10 @@ table keys_for(action: Action) -> Str {
   :escape => escape
   :yes    => "y"
   :place  => "\ra\r300\r"
+  :fill   => "f"
 }
 
-test "whatever is typed, on any screen, the file has the holds that are shown" (
+test "whatever is typed, on any screen, the file has the holds and fills that are shown" (
   actions: List<Action>,
   columns: u8,
   rows: u8,
@@ -668,7 +681,9 @@ test "whatever is typed, on any screen, the file has the holds that are shown" (
   var picker = Picker.start()
   picker.session.resize((Int(columns) % 100 + 1, Int(rows) % 30 + 1))
   for action in actions.first_items(30) { _ = picker.press(keys_for(action)) }
-  expect hold_file.parse(Fs.files["holds.csv"]).holds == picker.app.desk.book.all_holds()
+  saved = hold_file.parse(Fs.files["holds.csv"])
+  expect saved.holds == picker.app.desk.book.all_holds()
+  expect saved.parts == picker.app.desk.book.record.parts
 }
 
 // There are few tickers, orders and times, so that random steps often meet.
@@ -684,13 +699,17 @@ type Event =
   | place_elsewhere(Order)
   | release_here(ticker: Few)
   | release_elsewhere(ticker: Few)
+  | fill_here(ticker: Few, shares: Count?)
+  | fill_elsewhere(ticker: Few, shares: Count)
   | next_hour
   | restart
 
 type Events = List<Event> where it.size <= 12
 
 // The spec's rules, over plain lists.
-data Day { rows: List<Row>, orders: List<Order> = [], hour: Int = 0 }
+// `sold` has an entry for each share.
+data Day { rows: List<Row>, orders: List<Order> = [], sold: List<SoldShare> = [], hour: Int = 0 }
+data SoldShare { order: Few, ticker: Few, is_covered: Bool, until: Int }
 
 fn Day.approved(self, ticker: Few) -> Int {
   @rows.filter(it => it.ticker == ticker and not it.hour <= @hour).sum(it => it.shares)
@@ -702,7 +721,13 @@ fn Day.orders_for(self, ticker: Few) -> List<Order> {
 
 fn Day.held(self, ticker: Few) -> Int { @orders_for(ticker).sum(it => it.shares) }
 
-fn Day.usable(self, ticker: Few) -> Int { max(@approved(ticker) - @held(ticker), 0) }
+fn Day.still_sold(self, ticker: Few) -> Int {
+  @sold.count(it => it.ticker == ticker and @hour < it.until)
+}
+
+fn Day.usable(self, ticker: Few) -> Int {
+  max(@approved(ticker) - @held(ticker) - @still_sold(ticker), 0)
+}
 
 fn Day.is_listed(self, ticker: Few) -> Bool {
   @rows.any(it => it.ticker == ticker) or @held(ticker) > 0
@@ -711,7 +736,9 @@ fn Day.is_listed(self, ticker: Few) -> Bool {
 fn Day.figures(self) -> List<Text> {
   var lines = List<Text>()
   for ticker in 0..=2 {
-    counts = [@approved(ticker), @held(ticker), 0, @usable(ticker)].map(it => it.with_commas())
+    counts = [@approved(ticker), @held(ticker), @still_sold(ticker), @usable(ticker)].map(
+      it => it.with_commas()
+    )
     if @is_listed(ticker) { lines.push("T{ticker} {counts.join(" ")}") }
   }
 
@@ -722,6 +749,37 @@ fn Day.place(edit self, order: Order) {
   if order.shares <= @usable(order.ticker) and @orders.all(it => it.id != order.id) {
     @orders.push(order)
   }
+}
+
+// Every row has the same lender, so an approval is known by its hour.
+fn Day.has_room(self, ticker: Few, hour: Int) -> Bool {
+  @rows.filter(it => it.ticker == ticker and it.hour == hour).sum(it => it.shares)
+    > @sold.count(it => it.ticker == ticker and it.is_covered and it.until == hour)
+}
+
+fn Day.fill(edit self, order: Order, shares: Int) {
+  if shares > order.shares { return }
+
+  for _ in 0..shares {
+    hour = @rows.map(it => it.hour).filter(it => it > @hour and @has_room(order.ticker, it)).min()
+    until: Int = hour else (@hour + 24)
+    @sold.push(SoldShare {
+      order: order.id,
+      ticker: order.ticker,
+      is_covered: hour is not none,
+      until,
+    })
+  }
+
+  @orders.retain(it => it.id != order.id)
+  if shares < order.shares {
+    @orders.push(Order { ..order, shares: order.shares - shares })
+  }
+}
+
+// The keys that go from the search to a ticker's first hold.
+fn Day.keys_to_holds(self, ticker: Few) -> Text {
+  "t{ticker}\t{if @rows.any(it => it.ticker == ticker) { "\t" } else { "" }}"
 }
 
 fn Order.hold(self) -> book.Hold {
@@ -740,15 +798,25 @@ fn figures(screen: Str) -> List<Text> {
     .map(it => it.replace(" Acme", ""))
 }
 
+// Returns the order and ticker of each share on record, whether it has a lender, and its expiry.
+fn saved_shares() -> List<(Text, Bool, Moment)> {
+  hold_file.parse(Fs.files["holds.csv"]).parts.flat_map(
+    it => List.filled(it.shares, ("{it.order} {it.ticker}", it.lender is not none, it.expires))
+  )
+}
+
 test "through a day shared with another picker, the screen and the file agree with plain lists" (
   first: Rows,
+  opening: List<Order>,
   events: Events,
 ) {
   write_approvals(first)
   var day = Day { rows: first }
   var picker = Picker.start()
   var other = Desk.open("approvals.csv", "holds.csv")
-  for event in events {
+
+  // Some days begin with holds, so that there's often one to fill.
+  for event in opening.first_items(3).map(it => Event.place_elsewhere(it)) + events {
     match event {
       :approve(rows) => {
         write_approvals(rows)
@@ -763,14 +831,22 @@ test "through a day shared with another picker, the screen and the file agree wi
         day.place(order)
       }
       :release_here(ticker) => if day.orders_for(ticker).first() is some(order) {
-        _ = picker.press(
-          "t{ticker}\t{if day.rows.any(it => it.ticker == ticker) { "\t" } else { "" }}\ry"
-        )
+        _ = picker.press("{day.keys_to_holds(ticker)}\ry")
         day.orders.retain(it => it.id != order.id)
       }
       :release_elsewhere(ticker) => if day.orders_for(ticker).last() is some(order) {
+        other.refresh()
         other.release(other.book.choose(order.hold()))
         day.orders.retain(it => it.id != order.id)
+      }
+      :fill_here(ticker, shares) => if day.orders_for(ticker).first() is some(order) {
+        _ = picker.press("{day.keys_to_holds(ticker)}f{shares.map(it => "{it}") else ""}\r")
+        day.fill(order, shares else order.shares)
+      }
+      :fill_elsewhere(ticker, shares) => if day.orders_for(ticker).last() is some(order) {
+        other.refresh()
+        _ = other.fill(other.book.choose(order.hold()), shares) catch book.Refusal(_) {}
+        day.fill(order, shares)
       }
       :next_hour => {
         day.hour += 1
@@ -786,6 +862,9 @@ test "through a day shared with another picker, the screen and the file agree wi
     expect figures(picker.press("")) == day.figures()
     expect hold_file.parse(Fs.files["holds.csv"]).holds.sorted_by(it => it.order[..])
       == day.orders.sorted_by(it => it.id).map(it => it.hold())
+    expect saved_shares() == day.sold.map(
+      it => ("O{it.order} T{it.ticker}", it.is_covered, at("10:00:00") + 1h * it.until)
+    )
   }
 }
 
