@@ -1,7 +1,8 @@
 // Types into the built program, PROGRAM, on a terminal of its own, and checks what it draws.
 //
-// The files are about the size of the US market. Scripts get a development build, which checks a
-// whole IdMap at each addition, so much larger ones have to be timed on an optimized build.
+// The files are about the size of the US market, with 100,000 fills on record. Scripts get a
+// development build, which checks a whole IdMap at each addition, so much larger ones have to be
+// timed on an optimized build.
 import exec
 import io
 import net
@@ -36,8 +37,12 @@ fn write_approvals(shares: Int) {
 }
 
 fn write_holds() {
-  var text = "order,ticker,shares\n"
-  for i in 0..2000 { text.add("OLD-{i},T{i},10\n") }
+  var text = "order,ticker,shares,time,lender,expires\n"
+  for i in 0..100_000 {
+    text.add("SOLD-{i},T{i % 1000},1,2020-01-07T10:00:00Z,Elm Custody,9999-01-01T00:00:00Z\n")
+  }
+
+  for i in 0..2000 { text.add("OLD-{i},T{i},10,,,\n") }
   io.save("holds.csv", text)
 }
 
@@ -60,12 +65,22 @@ fn main() {
   wait_for(terminal, edit screen, "10,000 matches")
   terminal.add("t9999\rORD-1\r1200\r".bytes)
   wait_for(terminal, edit screen, "1,800")
-  if not io.read_text("holds.csv").ends_with("ORD-1,T9999,1200\n") { panic("it wasn't saved") }
+  if not io.read_text("holds.csv").ends_with("ORD-1,T9999,1200,,,\n") { panic("it wasn't saved") }
 
   write_approvals(300)
   wait_for(terminal, edit screen, "300 not covered")
   terminal.add("\t\t\ry".bytes)
   wait_for(terminal, edit screen, "Released 1,200 T9999")
+
+  // T0 has 100 shares on record from Elm Custody, which leaves that room for 5 of this hold's 10.
+  write_approvals(105)
+  terminal.add("\x1b".bytes)
+  wait_for(terminal, edit screen, "10,000 matches")
+  terminal.add("\t\tf\r".bytes)
+  wait_for(terminal, edit screen, "Filled 10 T0 for order OLD-0.")
+  parts = io.read_text("holds.csv").lines().filter(it => it.starts_with("OLD-0,T0,5,")).size
+  if parts != 2 { panic("the fill wasn't split between two lenders") }
+
   terminal.add("\x11".bytes)
 
   // Read to the end, since it can't end while the terminal's buffer is full.
