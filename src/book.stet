@@ -48,7 +48,7 @@ pub type Book {
   approval_links: Groups<Security, Approval> = Groups.new(),
   holds: NamedIdMap<Text, Hold> = NamedIdMap.new(),  // named by their orders
   hold_links: Groups<Security, Hold> = Groups.new(),
-  // It only grows, so copies of a book share it. It goes by ticker, and so lists no security.
+  // It can be large, so copies of a book share it. It goes by ticker, and so lists no security.
   pub readonly record: Frozen<Record> = Frozen.of(Record.new([])),
   // The rows that were last loaded.
   pub readonly listings: ProofOnly<List<Listing>> = proof_only([]),
@@ -243,9 +243,7 @@ pub fn Chosen.watch(edit self, book: Book) {
 // Fails if the hold has gone or changed since it was chosen.
 pub fn Book.check(self, chosen: Chosen) {
   claim succeeds
-    == (@hold_for(chosen.hold.order) == chosen.hold
-      and @record.parts.count(it => it.order == chosen.hold.order) == chosen.part_count
-      and not chosen.is_outdated)
+    == (@hold_for(chosen.hold.order) == chosen.hold and is_up_to_date(chosen, @record.parts))
 
   hold = @find_hold(chosen.hold.order) else fail Refusal.not_held
   if @choose(hold) != chosen { fail Refusal.changed(hold) }
@@ -285,6 +283,40 @@ pub fn Book.release(edit self, order: Str) -> Hold {
 
 // Moves shares from the order's hold to the record.
 pub fn Book.fill(edit self, order: Str, shares: HeldShares, now: Moment) {
+  spec found = (old self).hold_for(order)
+
+  // It's recorded whether or not there's room, so long as the shares are held.
+  claim succeeds == (found is some(it) and shares <= it.shares)
+  claim if fails { identical(self, old self) }
+  claim @listings == old @listings and identical(@securities, old @securities)
+  claim if succeeds {
+    found is some(it) and is_shrunk(@all_holds(), old @all_holds(), it, shares)
+  }
+
+  claim if succeeds {
+    found is some(it)
+      and charging.is_recorded(
+        @record.parts,
+        old @record.parts,
+        Fill { time: now, order: it.order, ticker: it.ticker, shares },
+        approvals_in(@listings, it.ticker),
+      )
+  }
+
+  // It never changes what's usable. Only the very last Moment has no time after it.
+  claim if now < now + 24h {
+    every ticker: Text {
+      held_in(@all_holds(), ticker) + sold_in(@record.parts, ticker, now)
+        == held_in(old @all_holds(), ticker) + sold_in(old @record.parts, ticker, now)
+    }
+  }
+
+  claim if now < now + 24h {
+    every it: Id<Security> {
+      if @securities.has(it) { @usable(it, now) == (old self).usable(it, now) }
+    }
+  }
+
   id = @holds.find(order) else fail Refusal.not_held
   hold = @holds.at(id)
   if shares > hold.shares { fail Refusal.too_few_held(hold.shares) }
@@ -292,9 +324,25 @@ pub fn Book.fill(edit self, order: Str, shares: HeldShares, now: Moment) {
   security = @hold_links.owner_of(id) else panic("each hold has a security")
   fill = Fill { time: now, order: hold.order, ticker: hold.ticker, shares }
   parts = charging.charge(fill, @approvals_of(security), @record.parts)
-  if shares == hold.shares { _ = @release(order) } else { @holds.at(id).shares -= shares }
+  proof charging.rows_in_any_order(
+    parts,
+    fill,
+    @approvals_of(security),
+    approvals_in(@listings, fill.ticker),
+    @record.parts,
+  )
+  proof charging.is_all_sold(parts, fill)
+  if shares == hold.shares {
+    _ = @release(order)
+  } else {
+    spec at = @holds.by_id.position_of(id)
+    proof holds_are_filed(self)
+    prove every i in 0..at { @holds.find(@all_holds()[i].order) == @holds.by_id.id_at(i) }
+    prove @all_holds().find(hold) == at
+    @holds.at(id).shares -= shares
+  }
 
-  @replace_record(@record.parts + parts)
+  @record = Frozen.of(Record.new(copy @record.parts + parts))
 }
 
 // Puts these approvals in place of all the earlier ones. A security is never removed, so that an id

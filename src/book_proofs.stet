@@ -1,7 +1,7 @@
 // The terms that book.stet's claims use, and the lemmas that prove them.
 part of book
 
-spec fn approvals_in(listings: [Listing], ticker: Text) -> [Approval] {
+pub spec fn approvals_in(listings: [Listing], ticker: Text) -> [Approval] {
   listings.filter(it => it.security.ticker == ticker).map(it => it.approval)
 }
 
@@ -27,6 +27,22 @@ pub spec fn approved_in(listings: [Listing], ticker: Text, now: Moment) -> Int {
 
 pub spec fn held_in(holds: [Hold], ticker: Text) -> Int {
   holds.sum(it => if it.ticker == ticker { it.shares } else { 0 })
+}
+
+// True if the order has had no fill since its hold was chosen, and no other change has been seen.
+pub spec fn is_up_to_date(chosen: Chosen, parts: [Part]) -> Bool {
+  parts.count(it => it.order == chosen.hold.order) == chosen.part_count and not chosen.is_outdated
+}
+
+// True if `after` is `before` with these shares taken from this hold, which goes if that's all it
+// has.
+pub spec fn is_shrunk(after: [Hold], before: [Hold], hold: Hold, shares: Int) -> Bool {
+  if 0 < shares < hold.shares {
+    before.find(hold) is some(at)
+      and after == before.with_item_at(at, Hold { ..hold, shares: hold.shares - shares })
+  } else {
+    shares == hold.shares and is_permutation(after + [hold], before)
+  }
 }
 
 // True if each of the earlier book's tickers still has the same id.

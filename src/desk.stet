@@ -3,7 +3,11 @@
 import error
 import io
 import ./approval_file
-import ./book { Book, Chosen, HeldShares, Hold, Refusal, Shares, approved_in, held_in }
+import ./book {
+  Book, Chosen, HeldShares, Hold, Refusal, Shares, approvals_in, approved_in, held_in, is_shrunk,
+  is_up_to_date,
+}
+import ./charging { Fill, is_recorded }
 import ./hold_file
 import ./record { sold_in }
 
@@ -193,6 +197,44 @@ pub fn Desk.place(edit self, hold: Hold) {
 // covered. Like a new hold, it's judged by the approvals and the time after the wait for other
 // pickers.
 pub fn Desk.fill(edit self, chosen: Chosen, shares: HeldShares) -> Shares {
+  spec hold = chosen.hold
+
+  // The holds are read first, once the wait is over, then the approvals, and the time last of all.
+  claim before io.read(path, _) { path == old @approvals.path and hold_file.parse called }
+  claim before Clock.now { io.read called }
+  claim before Book.fill(_, _, _, _) {
+    after hold_file.parse returned _ { io.read called }
+  }
+
+  claim before Book.fill(_, _, _, _) {
+    after io.read returned _ { Clock.now called }
+  }
+
+  // One save takes the shares from the hold, which is still as it was chosen, and records them.
+  claim before hold_file.encode(holds, _) {
+    last hold_file.parse returned saved
+      and is_up_to_date(chosen, saved.parts)
+      and is_shrunk(holds, saved.holds, hold, shares)
+  }
+
+  claim before hold_file.encode(_, parts) {
+    last hold_file.parse returned saved
+      and last io.read returned contents
+      and last Clock.now returned now
+      and is_recorded(
+        parts,
+        saved.parts,
+        Fill { time: now, order: hold.order, ticker: hold.ticker, shares },
+        approvals_in(approval_file.parse(contents), hold.ticker),
+      )
+  }
+
+  claim never uses files except [files.read, io.update]
+  claim io.update.calls.size <= 1
+  claim before io.update(path, _, _, _) { path == old @holds.path }
+  claim if succeeds { io.update returned _ }
+  claim if fails { identical(@book, old @book) }
+
   @change_holds((edit draft) => {
     draft.book.check(chosen)
     draft.follow_approvals()
@@ -212,6 +254,7 @@ pub fn Desk.release(edit self, chosen: Chosen) {
     last hold_file.parse returned saved
       and is_permutation(holds + [chosen.hold], saved.holds)
       and parts == saved.parts
+      and is_up_to_date(chosen, saved.parts)
   }
 
   claim never uses files except [files.read, io.update]

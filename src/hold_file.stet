@@ -17,6 +17,8 @@ data Row { order: Text, ticker: Text, shares: HeldShares }
 Row is csv.Csv { is_saved = true }
 
 pub fn parse(contents: [u8]) -> Contents {
+  claim if succeeds { contents.last() == '\n' }
+
   // What's left of a row may still read, as 9 does for 900. This is checked first, since a cut can
   // also split a character.
   if contents.last() != '\n' {

@@ -63,6 +63,13 @@ fn run_on_screen(edit app: App) -> ui.Ending {
 // Every save replaces the whole file at once, so this needn't wait for a turn at it.
 fn print_fills(options: Options) -> u8 {
   claim never uses files except [files.read]
+  claim before io.read(path, _) { path == options.holds.path() }
+  claim before fill_report.text(parts) {
+    last io.read returned contents
+      and last hold_file.parse(parsed) returned saved
+      and parsed == contents
+      and parts == saved.parts
+  }
 
   if options.new_holds {
     return io.report(1, "locate-picker: --fills can't be used with --new-holds")

@@ -31,12 +31,32 @@ pub fn Record.new(take parts: List<Part>) -> Record {
   claim result.parts == parts
 
   var grouped = Map<Text, List<Sale>>()
-  for part in parts {
+  for at, part in parts {
+    invariant every ticker: Text {
+      every now: Moment {
+        unexpired_in(grouped.get(ticker) else [], now) == sold_in(parts[..at], ticker, now)
+      }
+    }
+
     grouped.get_or_insert(part.ticker, []).push(Sale { shares: part.shares, expires: part.expires })
   }
 
   var by_ticker = Map<Text, Sales>()
-  for ticker, sales in grouped { by_ticker[ticker] = Sales.new(sales) }
+  for ticker, sales in grouped {
+    invariant every other: Text {
+      by_ticker.has(other) == (grouped.has(other) and not _rest.has(other))
+    }
+
+    invariant every other: Text {
+      every now: Moment {
+        if by_ticker.get(other) is some(it) {
+          unexpired_in(it.sales, now) == sold_in(parts, other, now)
+        }
+      }
+    }
+
+    by_ticker[ticker] = Sales.new(sales)
+  }
 
   Record { parts, by_ticker }
 }
