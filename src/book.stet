@@ -227,6 +227,9 @@ pub fn Book.place(edit self, hold: Hold, now: Moment) {
   } by {
     one_more_hold(self, old self, id, other)
   }
+
+  // With this step, the claim on the ticker's totals needs no long search.
+  prove held_in(@all_holds(), hold.ticker) == held_in(old @all_holds(), hold.ticker) + hold.shares
 }
 
 fn Book.find_hold(self, order: Str) -> Hold? { @holds.at(try @holds.find(order)) }

@@ -83,9 +83,6 @@ pub proof fn rows_in_any_order(
   require is_permutation(a, b), is_split_of(parts, fill)
   require stays_in_room(parts, fill, a, earlier), is_in_turn(parts, fill, a, earlier)
   claim is_recorded(earlier + parts, earlier, fill, b)
-
-  prove every borrow: Borrow { lent_in(a, borrow) == lent_in(b, borrow) }
-  prove (earlier + parts)[earlier.size..] == parts
 }
 
 pub proof fn is_all_sold(parts: [Part], fill: Fill) {
