@@ -3,16 +3,20 @@
 ## Open questions
 - **How should a fill that was entered by mistake be put right?** Fills are never dropped, so its
   shares count as sold until its parts expire, and it stays in the record.
+- **Should a running picker refuse a holds file that has lost fills?** It follows one that's
+  restored from a backup or made with `--new-holds`, as it does for holds. Shares that were sold
+  since are then usable again, which rule 10 can't prevent.
 
 ## Rules that must always hold
 1. An approval never counts once its expiry is at or before the current time.
 2. Usable shares are the unexpired approvals less what's held and what's sold, or else 0. So they're
    never negative, and never more than the unexpired approvals.
 3. I'm never granted a hold for more shares than are usable when I place it.
-4. Releasing an order gives back exactly the shares that it still holds, never sold ones, and touches
-   no other order. But a release never makes more usable than the unexpired approvals allow. With
-   100 approved and holds of 80 and 70, releasing the 80 leaves 30 usable, and not 80.
-5. A hold lasts until someone releases it or fills all of it, through reloads, expiries and restarts.
+4. Releasing an order gives back exactly the shares that it still holds, never sold ones, and
+   touches no other order. But a release never makes more usable than the unexpired approvals allow.
+   With 100 approved and holds of 80 and 70, releasing the 80 leaves 30 usable, and not 80.
+5. A hold lasts until someone releases it or fills all of it, through reloads, expiries and
+   restarts.
 6. Securities that match equally well are listed in ticker order.
 7. Starting a picker never changes a holds file that exists, and never creates one unless I asked
    for that.
@@ -34,23 +38,24 @@
 - An order has one hold across all securities. Any trader may fill some or all of it, or release all
   that's left. Once it has gone, its ID may be used again.
 - A fill's shares are typed as for a hold. Blank means all that's held, and more is refused.
-- If a hold has changed or gone since its fill form or its release question opened, nothing is filled
-  or released. The dialog closes, and the message says which happened. After any other refusal, the
-  fill form stays open.
-- For a fill, a security's rows with the same lender and instant of expiry are one approval. Its room
-  is its shares less all that's been charged to it, or 0. A lender's case matters.
+- If a hold has changed or gone since its fill form or its release question opened, nothing is
+  filled or released. The dialog closes, and the message says which happened. After any other
+  refusal, the fill form stays open. An equal hold that has taken the first one's place counts as
+  changed, unless the release and the new hold both came between two reloads, with no fill.
+- For a fill, a security's rows with the same lender and instant of expiry are one approval. Its
+  room is its shares less all that's been charged to it, or 0. A lender's case matters.
 - A fill takes the room of its security's unexpired approvals, earliest expiry first, and then by
   lender in order of character code. What it takes from each is one part, of at least 1 share.
-- A fill with too little room is still recorded. The rest is a last part with no lender, which expires
-  24 hours after the fill. The outcome says how many shares were "not covered".
-- A part counts as sold until the expiry that it was charged with, even if that approval is then cut,
-  changed or withdrawn. It stays in the record after that.
+- A fill with too little room is still recorded. The rest is a last part with no lender, which
+  expires 24 hours after the fill. The outcome says how many shares were "not covered".
+- A part counts as sold until the expiry that it was charged with, even if that approval is then
+  cut, changed or withdrawn. It stays in the record after that.
 - `--fills` prints a row for each part in the order recorded, with times in UTC, rounded down to the
-  second. It doesn't read the approval file, and changes nothing. A missing or damaged holds file, or
-  `--new-holds` with it, gives a message, no CSV and exit code 1.
+  second. It doesn't read the approval file, and changes nothing. A missing or damaged holds file,
+  or `--new-holds` with it, gives a message, no CSV and exit code 1.
 - Typing is as quick with 100,000 fills on record as with none.
-- Tickers and order IDs are trimmed, in the holds file too, where a blank one counts as damage. Their
-  case matters, since TpC and TPC are different securities. Ticker order is by character code.
+- Tickers and order IDs are trimmed, in the holds file too, where a blank one counts as damage.
+  Their case matters, since TpC and TPC are different securities. Ticker order is by character code.
 - A search ignores case and accents, and its words all have to match the ticker or all match the
   name. The better of the two scores counts, and a whole ticker beats every other match. The ticker
   that's typed letter for letter is first, and other whole tickers match equally well. So typing TpC
