@@ -708,8 +708,19 @@ type Events = List<Event> where it.size <= 12
 
 // The spec's rules, over plain lists.
 // `sold` has an entry for each share.
-data Day { rows: List<Row>, orders: List<Order> = [], sold: List<SoldShare> = [], hour: Int = 0 }
-data SoldShare { order: Few, ticker: Few, is_covered: Bool, until: Int }
+data Day {
+  rows: List<Row>,
+  orders: List<Order> = [],
+  sold: List<SoldShare> = [],
+  hour: Int = 0,
+  second: Int = 0,
+}
+
+data SoldShare { order: Few, ticker: Few, is_covered: Bool, until: Moment }
+
+fn on_the_hour(hour: Int) -> Moment { at("10:00:00") + 1h * hour }
+
+fn Day.now(self) -> Moment { on_the_hour(@hour) + 1s * @second }
 
 fn Day.approved(self, ticker: Few) -> Int {
   @rows.filter(it => it.ticker == ticker and not it.hour <= @hour).sum(it => it.shares)
@@ -722,7 +733,7 @@ fn Day.orders_for(self, ticker: Few) -> List<Order> {
 fn Day.held(self, ticker: Few) -> Int { @orders_for(ticker).sum(it => it.shares) }
 
 fn Day.still_sold(self, ticker: Few) -> Int {
-  @sold.count(it => it.ticker == ticker and @hour < it.until)
+  @sold.count(it => it.ticker == ticker and @now() < it.until)
 }
 
 fn Day.usable(self, ticker: Few) -> Int {
@@ -754,7 +765,7 @@ fn Day.place(edit self, order: Order) {
 // Every row has the same lender, so an approval is known by its hour.
 fn Day.has_room(self, ticker: Few, hour: Int) -> Bool {
   @rows.filter(it => it.ticker == ticker and it.hour == hour).sum(it => it.shares)
-    > @sold.count(it => it.ticker == ticker and it.is_covered and it.until == hour)
+    > @sold.count(it => it.ticker == ticker and it.is_covered and it.until == on_the_hour(hour))
 }
 
 fn Day.fill(edit self, order: Order, shares: Int) {
@@ -762,7 +773,7 @@ fn Day.fill(edit self, order: Order, shares: Int) {
 
   for _ in 0..shares {
     hour = @rows.map(it => it.hour).filter(it => it > @hour and @has_room(order.ticker, it)).min()
-    until: Int = hour else (@hour + 24)
+    until = hour.map(it => on_the_hour(it)) else (@now() + 24h)
     @sold.push(SoldShare {
       order: order.id,
       ticker: order.ticker,
@@ -849,8 +860,8 @@ test "through a day shared with another picker, the screen and the file agree wi
         day.fill(order, shares)
       }
       :next_hour => {
-        day.hour += 1
-        Clock.ms = (at("10:00:00") + 1h * day.hour).ms()
+        (day.hour, day.second) = (day.hour + 1, 0)
+        Clock.ms = day.now().ms()
       }
       :restart => picker = Picker.start()
     }
@@ -859,12 +870,12 @@ test "through a day shared with another picker, the screen and the file agree wi
     _ = picker.press(escape)
     _ = picker.press(escape)
     picker.pass(1s)
+    day.second += 1
     expect figures(picker.press("")) == day.figures()
     expect hold_file.parse(Fs.files["holds.csv"]).holds.sorted_by(it => it.order[..])
       == day.orders.sorted_by(it => it.id).map(it => it.hold())
-    expect saved_shares() == day.sold.map(
-      it => ("O{it.order} T{it.ticker}", it.is_covered, at("10:00:00") + 1h * it.until)
-    )
+    expect saved_shares()
+      == day.sold.map(it => ("O{it.order} T{it.ticker}", it.is_covered, it.until))
   }
 }
 
