@@ -1,17 +1,15 @@
 # Notes
 
 ## Open questions
-- **How should a fill that was entered by mistake be put right?** Fills are never dropped, so its
-  shares count as sold until its parts expire, and it stays in the record.
-- **Should a running picker refuse a holds file that has lost fills?** It follows one that's
-  restored from a backup or made with `--new-holds`, as it does for holds. Shares that were sold
-  since are then usable again, which rule 10 can't prevent.
+- **Should an undo put back a hold whose shares are no longer usable?** The ticket for undo doesn't
+  say. It's refused, since rule 3 outranks it. So a hold that wasn't covered when it was released
+  can't be put back until there are shares for all of it.
 
 ## Rules that must always hold
 1. An approval never counts once its expiry is at or before the current time.
 2. Usable shares are the unexpired approvals less what's held and what's sold, or else 0. So they're
    never negative, and never more than the unexpired approvals.
-3. I'm never granted a hold for more shares than are usable when I place it.
+3. I'm never granted a hold for more shares than are usable when I place it, or put it back.
 4. Releasing an order gives back exactly the shares that it still holds, never sold ones, and
    touches no other order. But a release never makes more usable than the unexpired approvals allow.
    With 100 approved and holds of 80 and 70, releasing the 80 leaves 30 usable, and not 80.
@@ -25,6 +23,8 @@
 10. A filled share leaves its hold and enters the record together, exactly once, and stays there
     through crashes, restarts and other pickers' saves.
 11. A fill never charges an expired approval, or more than an approval's room.
+12. An undo puts back the whole hold or nothing, and never puts it back twice.
+13. An undo never changes another hold or the record of fills.
 
 ## Other rules
 - A fill uses up its borrow, and isn't a release, though SPEC.md still calls it one.
@@ -69,16 +69,25 @@
   the holds file exists. No holds file is created if the approval file is bad or missing.
 - A holds file has to end with LF or CR LF, so an empty one is damaged too, and is said to be
   unfinished. The approval file needs no last line break.
+- An undo is judged and saved as a new hold is, so whatever would refuse that refuses it. The
+  message names the hold and says why, and the undo can be tried again.
+- An undo leaves the search and the selected security as they are, and does nothing in a dialog. The
+  key help shows it only while there's a release to undo. Otherwise it says "Nothing to undo."
+- Only a later release in the same picker takes the place of the one to undo, and not if it's
+  refused.
 - A hold, a fill or a release counts only once it's saved. All are refused while the holds file is
   damaged or has gone, or if another picker keeps it busy for 3 seconds.
 - A save that fails at its very end says that it can't save, though the change is in the file. The
-  screen follows the file.
+  screen follows the file, and so does undo: such a release can be undone, and such an undo is used
+  up. If the picker can't tell whether an undo was saved, it's used up too, and the message says to
+  check the holds.
 - The selected security and hold stay selected as others come and go. If the hold goes, the next one
   is selected, or else the last. If the security goes, the best match is.
 - In the holds and approvals panels, an order ID or a lender that's too wide keeps its start and its
   end, with `…` between them. They share the room equally, and the end gets any odd column. A wide
   character is never split, and the column that it leaves stays empty.
-- The outcome of a hold, a fill, a release or a reload is shown for 6 seconds from when it's known.
+- The outcome of a hold, a fill, a release, an undo or a reload is shown for 6 seconds from when
+  it's known.
 - The screen catches up with an expiry within a tenth of a second, and a hold or a fill is judged at
   the instant that it's made. That's after any wait for another picker, by the approval file and the
   time as they are then.
