@@ -40,6 +40,8 @@ pub data App {
   filling: FillForm? = none,
   // The hold that the trader is being asked about.
   releasing: Chosen? = none,
+  // The hold that this picker last released, until it's put back.
+  undoable: Hold? = none,
   notice: Notice? = none,
 }
 
@@ -177,7 +179,27 @@ pub fn App.confirm_release(edit self) {
     return @refresh()
   }
 
+  @undoable = asked.hold
   @notify("Released {wording.hold(asked.hold)}.")
+  @refresh()
+}
+
+// Puts back the hold that was last released. It's placed as a new one is, since its shares may have
+// been taken or have expired. If that's refused, it can be tried again.
+pub fn App.undo_release(edit self) {
+  hold = @undoable else return @notify("Nothing to undo.")
+  @desk.place(hold) catch e {
+    reason = match e {
+      Refusal(refusal) => wording.refusal(refusal)
+      FileProblem(problem) => problem.message
+    }
+
+    @notify("Can't restore {wording.hold(hold)}. {reason}")
+    return @refresh()
+  }
+
+  @undoable = none
+  @notify("Restored {wording.hold(hold)}.")
   @refresh()
 }
 

@@ -59,6 +59,8 @@ pub fn show(edit app: App) {
     ui.focus("search")
   }
 
+  undo_help = if app.undoable is none { "" } else { "undo" }
+  if ui.is_pressed(:char('g'), mods: :ctrl, help: undo_help) { app.undo_release() }
   if ui.is_pressed(:char('r'), mods: :ctrl, help: "reload") { app.reload() }
   if ui.is_pressed(:char('q'), mods: :ctrl, help: "quit") { ui.quit() }
   ui.key_help()
