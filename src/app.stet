@@ -176,7 +176,12 @@ pub fn App.confirm_release(edit self) {
       FileProblem(problem) => problem.message
     })
 
-    return @refresh()
+    @refresh()
+    if e is FileProblem(problem) and problem.may_be_saved and @desk.book.is_released(asked) {
+      @undoable = asked.hold
+    }
+
+    return
   }
 
   @undoable = asked.hold
@@ -194,7 +199,14 @@ pub fn App.undo_release(edit self) {
       FileProblem(problem) => problem.message
     }
 
-    @notify("Can't restore {wording.hold(hold)}. {reason}")
+    // If the hold did get back, it could be filled before a second try put it back again.
+    if e is FileProblem(problem) and problem.may_be_saved {
+      @undoable = none
+      @notify("May have restored {wording.hold(hold)}, so check the holds. {reason}")
+    } else {
+      @notify("Can't restore {wording.hold(hold)}. {reason}")
+    }
+
     return @refresh()
   }
 

@@ -243,6 +243,11 @@ pub fn Chosen.watch(edit self, book: Book) {
   if book.find_hold(@hold.order) != @hold { @is_outdated = true }
 }
 
+// True if the chosen hold has gone, and none of it was filled.
+pub fn Book.is_released(self, chosen: Chosen) -> Bool {
+  @find_hold(chosen.hold.order) is none and @choose(chosen.hold) == chosen
+}
+
 // Fails if the hold has gone or changed since it was chosen.
 pub fn Book.check(self, chosen: Chosen) {
   claim succeeds

@@ -14,8 +14,9 @@ import ./record { sold_in }
 // How long the screen may freeze while another picker saves its holds.
 const max_wait = 3s
 
-// Says which file couldn't be used, and why.
-pub data FileProblem { message: Text }
+// Says which file couldn't be used, and why. A save can fail after it has replaced the file, and
+// `may_be_saved` is false only if that's known not to have happened.
+pub data FileProblem { message: Text, may_be_saved: Bool = false }
 
 // A file that others change. `seen` is what it held when it was last read, which copies share.
 type Source { path: Path, seen: Frozen<List<u8>>? = none, problem: Text? = none }
@@ -273,6 +274,7 @@ pub fn Desk.release(edit self, chosen: Chosen) {
 // gets a copy of this desk with the saved holds, which takes its place once the save has succeeded.
 fn Desk.change_holds(edit self, change: readonly fn(edit Desk) fails Refusal | FileProblem) {
   var draft = self
+  var replacing: io.Stat? = none  // the file that's being saved over, once it has come to that
   io.update(@holds.path, wait: max_wait, contents => {
     // These are the bytes that the claims of `place`, `fill` and `release` speak of.
     claim if succeeds {
@@ -285,6 +287,8 @@ fn Desk.change_holds(edit self, change: readonly fn(edit Desk) fails Refusal | F
     // A file that's cut in the middle of a line is never saved over.
     claim if succeeds { contents is some(found) and found.last() == '\n' }
 
+    replacing = none
+
     // Starting afresh here would free the shares of every pending order.
     saved = contents else fail error.other("the file has gone")
     load_holds(edit draft.book, saved)
@@ -294,11 +298,13 @@ fn Desk.change_holds(edit self, change: readonly fn(edit Desk) fails Refusal | F
 
     // Another picker could put the file back as it was last seen, which has to count as a change.
     draft.holds.seen = Frozen.of(encoded)
+    replacing = io.stat(@holds.path) else fail error.other("the file has gone")
     encoded
   }) catch e {
     if e is Refusal(refusal) { fail refusal }
     if e is FileProblem(problem) { fail problem }
-    fail FileProblem { message: "Can't save the holds: {e}" }
+    may_be_saved = replacing is not none and (io.stat(@holds.path) catch _ { none }) != replacing
+    fail FileProblem { message: "Can't save the holds: {e}", may_be_saved }
   }
 
   self = draft

@@ -260,6 +260,7 @@ test "a picker that asks for a new holds file is told that it exists, even if it
   }) fails FileProblem {
     message: "Can't create the holds: \"holds.csv\": it already exists. "
       + "To use it, start without --new-holds.",
+    may_be_saved: false,
   }
 }
 

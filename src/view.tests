@@ -833,6 +833,52 @@ test "Ctrl-G does nothing in the fill form or the release question" {
   expect saved_holds() == ["B 200 TSLA", "A 100 TSLA"]
 }
 
+test "an undo that's saved but reported as failed doesn't put the hold back a second time" {
+  var picker = Picker.after_release()
+  Fs.syncs_before_failure = 1  // The new file is synced, but not its folder.
+  screen = picker.press(undo)
+  Fs.syncs_before_failure = none
+  expect screen.contains("Tesla Inc. 1,000 100 0 900")
+
+  var other = Picker.start()
+  _ = other.press("tsla\t\t{each("f\r", "\ry")}")
+  expect picker.press(undo).contains("Nothing to undo.") and saved_holds().is_empty()
+  expect screen.contains("May have restored 100 TSLA for order A, so check the holds. Can't save")
+}
+
+test "an undo that the disk has no room for can be tried again" {
+  var picker = Picker.after_release()
+  Fs.free_bytes = 0
+  expect picker.press(undo).contains("Can't restore 100 TSLA for order A. Can't save the holds")
+  Fs.free_bytes = 1000
+  expect picker.press(undo).contains("Restored 100 TSLA for order A.")
+}
+
+// A save makes fewer calls than this, as the tests that use it check.
+const calls_in_a_save = 60
+
+test "whichever call to the disk fails, an undo is used up exactly if the hold is back" {
+  var picker = Picker.after_release()
+  call = each(0..=calls_in_a_save)
+  Fs.failing_calls = [call]
+  _ = picker.press(undo)
+  expect call < calls_in_a_save or not Fs.failing_calls.is_empty()
+  expect saved_holds() == if picker.app.undoable is none { ["A 100 TSLA"] } else { [] }
+}
+
+test "whichever call to the disk fails, a release is the one to undo exactly if its hold has gone" {
+  var picker = Picker.with_holds("A,TSLA,100\nB,TSLA,200\n")
+  _ = picker.press("\ry\r")
+  call = each(0..=calls_in_a_save)
+  Fs.failing_calls = [call]
+  _ = picker.press("y")
+  expect call < calls_in_a_save or not Fs.failing_calls.is_empty()
+  Fs.failing_calls = []
+
+  restored = if saved_holds().is_empty() { "200 TSLA for order B" } else { "100 TSLA for order A" }
+  expect picker.press(undo).contains("Restored {restored}.")
+}
+
 type Action = letter | digit | enter | tab | down | escape | yes | place | fill
 
 table keys_for(action: Action) -> Str {
