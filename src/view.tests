@@ -879,7 +879,7 @@ test "whichever call to the disk fails, a release is the one to undo exactly if 
   expect picker.press(undo).contains("Restored {restored}.")
 }
 
-type Action = letter | digit | enter | tab | down | escape | yes | place | fill
+type Action = letter | digit | enter | tab | down | escape | yes | place | fill | undo
 
 table keys_for(action: Action) -> Str {
   :letter => "a"
@@ -891,6 +891,7 @@ table keys_for(action: Action) -> Str {
   :yes    => "y"
   :place  => "\ra\r300\r"
   :fill   => "f"
+  :undo   => undo
 }
 
 test "whatever is typed, on any screen, the file has the holds and fills that are shown" (
@@ -921,6 +922,7 @@ type Event =
   | release_elsewhere(ticker: Few)
   | fill_here(ticker: Few, shares: Count?)
   | fill_elsewhere(ticker: Few, shares: Count)
+  | undo
   | next_hour
   | restart
 
@@ -932,6 +934,7 @@ data Day {
   rows: List<Row>,
   orders: List<Order> = [],
   sold: List<SoldShare> = [],
+  released_here: Order? = none,
   hour: Int = 0,
   second: Int = 0,
 }
@@ -980,6 +983,13 @@ fn Day.place(edit self, order: Order) {
   if order.shares <= @usable(order.ticker) and @orders.all(it => it.id != order.id) {
     @orders.push(order)
   }
+}
+
+fn Day.undo(edit self) {
+  order = @released_here else return
+  count = @orders.size
+  @place(order)
+  if @orders.size > count { @released_here = none }
 }
 
 // Every row has the same lender, so an approval is known by its hour.
@@ -1064,6 +1074,7 @@ test "through a day shared with another picker, the screen and the file agree wi
       :release_here(ticker) => if day.orders_for(ticker).first() is some(order) {
         _ = picker.press("{day.keys_to_holds(ticker)}\ry")
         day.orders.retain(it => it.id != order.id)
+        day.released_here = order
       }
       :release_elsewhere(ticker) => if day.orders_for(ticker).last() is some(order) {
         other.refresh()
@@ -1079,11 +1090,15 @@ test "through a day shared with another picker, the screen and the file agree wi
         _ = other.fill(other.book.choose(order.hold()), shares) catch book.Refusal(_) {}
         day.fill(order, shares)
       }
+      :undo => {
+        _ = picker.press(undo)
+        day.undo()
+      }
       :next_hour => {
         (day.hour, day.second) = (day.hour + 1, 0)
         Clock.ms = day.now().ms()
       }
-      :restart => picker = Picker.start()
+      :restart => (picker, day.released_here) = (Picker.start(), none)
     }
 
     // One Esc may close a refused form, and the next ends the search.
@@ -1091,7 +1106,9 @@ test "through a day shared with another picker, the screen and the file agree wi
     _ = picker.press(escape)
     picker.pass(1s)
     day.second += 1
-    expect figures(picker.press("")) == day.figures()
+    screen = picker.press("")
+    expect figures(screen) == day.figures()
+    expect screen.contains("ctrl+g undo") == (day.released_here is not none)
     expect hold_file.parse(Fs.files["holds.csv"]).holds.sorted_by(it => it.order[..])
       == day.orders.sorted_by(it => it.id).map(it => it.hold())
     expect saved_shares()

@@ -72,6 +72,14 @@ fn main() {
   terminal.add("\t\t\ry".bytes)
   wait_for(terminal, edit screen, "Released 1,200 T9999")
 
+  // The hold wasn't covered, so it can't be put back until there are shares for it.
+  terminal.add("\x07".bytes)
+  wait_for(terminal, edit screen, "Can't restore 1,200 T9999")
+  write_approvals(400)
+  terminal.add("\x07".bytes)
+  wait_for(terminal, edit screen, "Restored 1,200 T9999")
+  if not io.read_text("holds.csv").ends_with("ORD-1,T9999,1200,,,\n") { panic("it isn't back") }
+
   // T0 has 100 shares on record from Elm Custody, which leaves that room for 5 of this hold's 10.
   write_approvals(105)
   terminal.add("\x1b".bytes)
