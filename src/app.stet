@@ -169,6 +169,12 @@ pub fn App.submit_fill(edit self) {
 }
 
 pub fn App.confirm_release(edit self) {
+  // The hold that's released is the one to undo. A refusal leaves the earlier one.
+  claim every Desk.release(_, chosen) returned _ { @undoable == chosen.hold }
+  claim @undoable == old @undoable
+    or (Desk.release returned _ or Desk.release failed FileProblem { may_be_saved: true, .. })
+      and @undoable == (old @releasing)?.hold
+
   asked = @releasing.take() else return
   @desk.release(asked) catch e {
     @notify(match e {
@@ -192,6 +198,19 @@ pub fn App.confirm_release(edit self) {
 // Puts back the hold that was last released. It's placed as a new one is, since its shares may have
 // been taken or have expired. If that's refused, it can be tried again.
 pub fn App.undo_release(edit self) {
+  // All that it can save is that whole hold, once, by the rules of `Desk.place`.
+  claim never uses files except [files.read, Desk.place]
+  claim before Desk.place(_, hold) { old @undoable == hold }
+  claim Desk.place.calls.size == if old @undoable is none { 0 } else { 1 }
+
+  // It's used up exactly when the hold is back, or may be.
+  claim @undoable
+    == if Desk.place returned _ or Desk.place failed FileProblem { may_be_saved: true, .. } {
+      none
+    } else {
+      old @undoable
+    }
+
   hold = @undoable else return @notify("Nothing to undo.")
   @desk.place(hold) catch e {
     reason = match e {
