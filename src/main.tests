@@ -194,6 +194,56 @@ test "every notice gets its 6 seconds, whatever came before it and however long 
   )
 }
 
+const escape = "\x1b"
+const up = "\x1b[A"
+const down = "\x1b[B"
+
+// Starts a picker on these holds, and types `first`. Then another picker keeps the holds busy for
+// `wait`, while `keys` are pressed a tenth of a second apart. Returns the screen that they lead to.
+fn after_keys(holds: Str, first: Str, keys: [Str], wait: Duration = 2s) -> Text {
+  run_as_written()
+  Fs.write_file("approvals.csv", samples.three_thousands)
+  Fs.write_file("holds.csv", holds)
+  Stdin.after(100ms, first)
+  for i, key in keys { Stdin.after(300ms + 100ms * i, key) }
+  Stdin.after(2500ms, "\x03")
+  (_, shown, _) = tasks.all(
+    () => main(),
+    () => {
+      _ = tasks.sleep(2400ms)
+      screen()
+    },
+    () => {
+      _ = tasks.sleep(200ms)
+      take_a_turn(wait)
+    },
+  )
+  shown
+}
+
+test "Esc starts a new search while a hold waits to be saved" {
+  keys = ["\r", escape, "f", "\r", "B", "\r", "2", "0", "0", "\r"]
+  _ = after_keys(samples.no_holds, "tsla\rA\r100", keys)
+  expect Fs.files["holds.csv"] == "{samples.no_holds}A,TSLA,100\nB,F,200\n"
+}
+
+test "Esc starts a new search while a release waits to be saved" {
+  shown = after_keys(samples.two_holds, "tsla\t\t\r", ["y", escape, "c", "f", "\r"])
+  expect Fs.files["holds.csv"] == "{samples.no_holds}B,TSLA,200\n" and shown.contains("Hold CF")
+}
+
+test "Esc and Ctrl-G undo a release that was waiting to be saved" {
+  _ = after_keys(samples.two_holds, "tsla\t\t\r", ["y", escape, "\x07"])
+  expect Fs.files["holds.csv"] == "{samples.no_holds}B,TSLA,200\nA,TSLA,100\n"
+}
+
+test "Up and Down move the selection in a wait, and leave the search's text alone" {
+  for (keys, ticker) in [([down, up, down], "CF"), ([up, down, up], "F")] {
+    shown = after_keys(samples.no_holds, "f\rA\r100", ["\r", keys[0], keys[1], keys[2]])
+    expect shown.contains("> f ") and shown.contains("╭ {ticker} approvals")
+  }
+}
+
 const fills_heading = "time,order,ticker,shares,lender,expires\n"
 
 // Runs --fills with no terminal, and returns its exit code and its output. It mustn't change a

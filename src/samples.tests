@@ -22,7 +22,17 @@ pub const thousand_tesla = "{header}TSLA,Tesla Inc.,Elm,1000,2099-01-01T00:00:00
 
 pub const north_thousand = "{header}TSLA,Tesla Inc.,North,1000,2027-01-07T16:00:00Z\n"
 
+pub const three_thousands = """
+  ticker,issuer,lender,shares,expires
+  TSLA,Tesla Inc.,North,1000,2099-01-01T00:00:00Z
+  F,Ford,North,1000,2099-01-01T00:00:00Z
+  CF,CF Industries,North,1000,2099-01-01T00:00:00Z
+
+  """
+
 pub const no_holds = "order,ticker,shares\n"
+
+pub const two_holds = "{no_holds}A,TSLA,100\nB,TSLA,200\n"
 
 // Returns a time on the day of the samples, such as "10:00:00".
 pub fn at(time_of_day: Str) -> Moment {
