@@ -1,4 +1,5 @@
 // These tests run the real main on a fake terminal. Time is simulated, so waiting takes no time.
+import clock { FakeClock }
 import io
 import sockets { FakeSignals }
 import system { FakeEnv, FakeLog, FakeStdin, FakeStdout }
@@ -200,7 +201,7 @@ const down = "\x1b[B"
 
 // Starts a picker on these holds, and types `first`. Then another picker keeps the holds busy for
 // `wait`, while `keys` are pressed a tenth of a second apart. Returns the screen that they lead to.
-fn after_keys(holds: Str, first: Str, keys: [Str], wait: Duration = 2s) -> Text {
+fn after_keys(holds: Str, first: Str, keys: [Text], wait: Duration = 2s) -> Text {
   run_as_written()
   Fs.write_file("approvals.csv", samples.three_thousands)
   Fs.write_file("holds.csv", holds)
@@ -222,7 +223,7 @@ fn after_keys(holds: Str, first: Str, keys: [Str], wait: Duration = 2s) -> Text 
 }
 
 test "Esc starts a new search while a hold waits to be saved" {
-  keys = ["\r", escape, "f", "\r", "B", "\r", "2", "0", "0", "\r"]
+  keys: List<Text> = ["\r", escape, "f", "\r", "B", "\r", "2", "0", "0", "\r"]
   _ = after_keys(samples.no_holds, "tsla\rA\r100", keys)
   expect Fs.files["holds.csv"] == "{samples.no_holds}A,TSLA,100\nB,F,200\n"
 }
@@ -242,6 +243,56 @@ test "Up and Down move the selection in a wait, and leave the search's text alon
     shown = after_keys(samples.no_holds, "f\rA\r100", ["\r", keys[0], keys[1], keys[2]])
     expect shown.contains("> f ") and shown.contains("╭ {ticker} approvals")
   }
+}
+
+// The keys that lead up to each kind of save, and the one that begins it.
+table Save | first: Str     | key: Str {
+  hold     | "tsla\rC\r100" | "\r"
+  fill     | "tsla\t\tf40"  | "\r"
+  release  | "tsla\t\t\r"   | "y"
+  undo     | "tsla\t\t\ry"  | "\x07"
+}
+
+type Printable = u8 where ' ' <= it <= '~'
+type Stroke = escape | enter | tab | up | down | backspace | undo | paste | wide | char(Printable)
+type Strokes = List<Stroke> where it.size <= 12
+
+table sent_for(stroke: Stroke) -> Text {
+  :escape     => escape
+  :enter      => "\r"
+  :tab        => "\t"
+  :up         => up
+  :down       => down
+  :backspace  => "\x7f"
+  :undo       => "\x07"
+  :paste      => "\x1b[200~cf\x1b[201~"
+  :wide       => "株"
+  :char(byte) => "{Char(byte)}"
+}
+
+test "keys that are typed in a wait leave the same screen and the same file as they do without one" (
+  save: Save,
+  strokes: Strokes,
+) with Clock = FakeClock { ms: samples.at("10:00:00").ms(), frozen: true } {
+  var keys: List<Text> = [save.key]
+  for stroke in strokes {
+    // After Esc, these may begin a terminal's own sequence, which is the limit in README.md.
+    if keys.last() == escape and stroke is :char('O' | 'P' | '[' | ']' | '_') { continue }
+    keys.push(sent_for(stroke))
+  }
+
+  outcomes = [2s, 0s].map(wait => {
+    shown = after_keys(samples.two_holds, save.first, keys, wait)
+    (shown, io.read_text("holds.csv"))
+  })
+
+  expect outcomes[0] == outcomes[1]
+}
+
+test "a search that begins with any letter but a capital O can follow Esc in a wait" {
+  letter = Char(each("abcdefghijklmnopqrstuvwxyzABCDEFGHIJKLMNPQRSTUVWXYZ".bytes))
+  shown = after_keys(samples.no_holds, "tsla\rA\r100", ["\r", escape, "{letter}", "G"])
+  expect shown.contains("> {letter}G ")
 }
 
 const fills_heading = "time,order,ticker,shares,lender,expires\n"
