@@ -25,6 +25,7 @@
 11. A fill never charges an expired approval, or more than an approval's room.
 12. An undo puts back the whole hold or nothing, and never puts it back twice.
 13. An undo never changes another hold or the record of fills.
+14. A wait for a save never changes what my keys mean, but for the limit that README.md gives.
 
 ## Other rules
 - A fill uses up its borrow, and isn't a release, though SPEC.md still calls it one.

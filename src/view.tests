@@ -31,7 +31,7 @@ fn Picker.draw(edit self) -> Frame {
 
 // Types the keys, and returns the screen's words, with one space between those on a line.
 fn Picker.press(edit self, keys: Str) -> Text {
-  @session.send_keys(keys)
+  @session.send_keys(keys, uses_alt: false)
   @draw().text().lines().map(line => line.replace("│", " ").words().list().join(" ")).join("\n")
 }
 
