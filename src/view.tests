@@ -879,6 +879,44 @@ test "whichever call to the disk fails, a release is the one to undo exactly if 
   expect picker.press(undo).contains("Restored {restored}.")
 }
 
+// Starts a picker on TSLA, F and CF, with these holds. It has searched for tsla, and the focus is
+// on the first hold.
+fn Picker.on_first_hold(holds: Str = samples.two_holds) -> Picker {
+  Fs.write_file("approvals.csv", samples.three_thousands)
+  Fs.write_file("holds.csv", holds)
+  var picker = Picker.start()
+  expect picker.press("tsla\t\t").contains("f fill")
+  picker
+}
+
+test "a search that's typed after a release or a fill goes into the search, and fills nothing" {
+  var picker = Picker.on_first_hold()
+  _ = picker.press(each("\ry", "f40\r", "f{escape}", "\rn"))
+  before = io.read("holds.csv")
+  expect picker.press("cf\r").contains("> tslacf ")
+  expect Fs.files["holds.csv"] == before and saved_holds().has("B 200 TSLA")
+}
+
+test "after a partial fill, Tab and Tab go back to its order" {
+  var picker = Picker.on_first_hold()
+  expect picker.press("f40\r\t\tf").contains("Holding 60 TSLA for order A")
+}
+
+test "f and Enter fill nothing once another picker has released the selected hold" {
+  var picker = Picker.on_first_hold(), other = Picker.start()
+  _ = other.press("tsla\t\t\ry")
+  expect not picker.idle(1s).contains(" A 100\n")
+  _ = picker.press("f\r")
+  expect saved_holds() == ["B 200 TSLA"] and recorded().is_empty()
+}
+
+test "the focus stays on its hold when another picker releases a different one" {
+  var picker = Picker.on_first_hold(), other = Picker.start()
+  _ = other.press("tsla\t\t{down}\ry")
+  expect not picker.idle(1s).contains("B 200\n")
+  expect picker.press("f").contains("Holding 100 TSLA for order A")
+}
+
 type Action = letter | digit | enter | tab | down | escape | yes | place | fill | undo
 
 table keys_for(action: Action) -> Str {
