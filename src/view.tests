@@ -1193,6 +1193,83 @@ test "however holds come and go around it, the hold that was selected is the one
   expect picker.press("\ry").contains("Released 10 AAPL for order O{chosen}.")
 }
 
+// What can happen while a trader is in the holds, or in a dialog that was opened from there.
+type Happening =
+  | key(HoldsKey)
+  | holds(List<Few>)  // Another picker leaves orders O0, O1 and so on, on these tickers.
+  | approvals(Few)    // T0 is as it was, has an issuer that doesn't match, or is withdrawn.
+  | disk(Few)         // It works, is full, or fails at the very end of a save.
+  | second
+
+table HoldsKey | sent: Str {
+  down         | "\x1b[B"
+  enter        | "\r"
+  fill         | "f"
+  digit        | "3"
+  yes          | "y"
+  no           | "n"
+  escape       | "\x1b"
+  undo         | "\x07"
+  reload       | "\x12"
+}
+
+fn Picker.is_asking(self) -> Bool { @app.filling is not none or @app.releasing is not none }
+
+// Returns the ticker and the order of the hold that the focus is on.
+fn Picker.focused_hold(self) -> (Text, Text)? {
+  if @session.focused_name() != "holds" { return none }
+  (@app.desk.book.securities.at(try @app.selected_security()).ticker, @app.selected_order)
+}
+
+fn Picker.is_listing(self, ticker: Str, order: Str) -> Bool {
+  @app.matches.has(samples.id_of(@app.desk.book, ticker))
+    and @app.desk.book.all_holds().any(it => it.ticker == ticker and it.order == order)
+}
+
+test "the focus is only ever on a hold that the trader moved it to, and else is in the search" (
+  happenings: [Happening; 12],
+) {
+  rows = ["T0,Acme", "T1,Acme", "T2,Acme"].map(it => "{it},Elm,99,2099-01-01T00:00:00Z\n")
+  Fs.write_file("approvals.csv", samples.header + rows.join(""))
+  Fs.write_file("holds.csv", "{samples.no_holds}O0,T0,9\nO1,T0,9\nO2,T0,9\nO3,T1,9\n")
+  var picker = Picker.start()
+  _ = picker.press("acme")
+  for happening in happenings {
+    // The trader goes back to the holds, if there are any.
+    for _ in 0..2 {
+      if not picker.is_asking() and picker.focused_hold() is none { _ = picker.press("\t") }
+    }
+
+    (was_asking, before) = (picker.is_asking(), picker.focused_hold())
+    match happening {
+      :key(:escape) if not was_asking => continue  // This would start a new search.
+      :key(key) => if was_asking or before is not none { _ = picker.press(key.sent) }
+      :holds(tickers) => {
+        lines = List.filled_by(tickers.size, i => "O{i},T{tickers[i]},9\n")
+        Fs.write_file("holds.csv", samples.no_holds + lines.join(""))
+      }
+      :approvals(kind) => {
+        first = [rows[0], rows[0].replace("Acme", "Zenith"), ""][kind]
+        Fs.write_file("approvals.csv", samples.header + first + rows[1] + rows[2])
+      }
+      :disk(kind) => {
+        Fs.free_bytes = if kind == 1 { 0 } else { 1_000_000 }
+        Fs.syncs_before_failure = if kind == 2 { 1 } else { none }
+      }
+      :second => _ = picker.idle(1s)
+    }
+
+    expect picker.app.typed == "acme"
+    if picker.is_asking() or happening is :key(:down) { continue }
+
+    if before is some((ticker, order)) and picker.is_listing(ticker, order) {
+      expect picker.focused_hold() == before
+    } else if was_asking or before is not none {
+      expect picker.session.focused_name() == "search"
+    }
+  }
+}
+
 // A character as a person sees it, and the columns that it takes.
 table Glyph | text: Str  | width: Int {
   letter    | "a"        | 1
