@@ -84,6 +84,9 @@
   check the holds.
 - The selected security and hold stay selected as others come and go. If the hold goes, the next one
   is selected, or else the last. If the security goes, the best match is.
+- When the focus goes back to the search by itself, the search's text and the selection stay. The
+  selected hold counts as gone if its order has no hold on that security any more, or if the
+  security has left the list. One that has only changed its shares keeps the focus.
 - In the holds and approvals panels, an order ID or a lender that's too wide keeps its start and its
   end, with `…` between them. They share the room equally, and the end gets any odd column. A wide
   character is never split, and the column that it leaves stays empty.

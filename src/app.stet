@@ -36,6 +36,8 @@ pub data App {
   selected_approval: Size = 0,
   // The order whose hold is selected. Its row changes as other holds come and go.
   selected_order: Text = "",
+  // Set when a reload takes the selected hold off the screen, until the view has dealt with that.
+  has_lost_hold: Bool = false,
   form: HoldForm? = none,
   filling: FillForm? = none,
   // The hold that the trader is being asked about.
@@ -84,8 +86,11 @@ pub fn App.refresh(edit self) {
   @rank()
   if @matches.find_where(id => id == before) is some(row) {
     @selected = row
+    ticker = @desk.book.securities.at(@matches[row]).ticker
+    if @desk.book.find_hold(@selected_order)?.ticker != ticker { @has_lost_hold = true }
   } else {
     @select_afresh(0)
+    @has_lost_hold = true
   }
 }
 

@@ -232,7 +232,7 @@ pub fn Book.place(edit self, hold: Hold, now: Moment) {
   prove held_in(@all_holds(), hold.ticker) == held_in(old @all_holds(), hold.ticker) + hold.shares
 }
 
-fn Book.find_hold(self, order: Str) -> Hold? { @holds.at(try @holds.find(order)) }
+pub fn Book.find_hold(self, order: Str) -> Hold? { @holds.at(try @holds.find(order)) }
 
 pub fn Book.choose(self, hold: Hold) -> Chosen {
   Chosen { hold, part_count: @record.parts.count(it => it.order == hold.order) }

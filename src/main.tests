@@ -156,7 +156,7 @@ test "a release that fails again behind a stuck picker says so again" {
 
   // The tries give up at 5 and 9 seconds.
   Stdin.after(2s, "\t\t\ry")
-  Stdin.after(6s, "\ry")
+  Stdin.after(6s, "\t\t\ry")
   Stdin.after(20s, "\x11")
   _ = tasks.all(
     () => main(),
@@ -176,8 +176,8 @@ test "every notice gets its 6 seconds, whatever came before it and however long 
   Fs.write_file("holds.csv", "order,ticker,shares\nA,AAPL,5\n")
   wait = if is_stuck { 3s } else { 0s }
   last_key = 2s + gap + if is_repeat { wait } else { 0s }
-  Stdin.after(2s, if is_repeat { "\t\t\ry" } else { "\t\t\x12" })
-  Stdin.after(last_key, "\ry")
+  Stdin.after(2s, if is_repeat { "\t\t\ry" } else { "\x12" })
+  Stdin.after(last_key, "\t\t\ry")
   Stdin.after(last_key + 10s, "\x11")
   _ = tasks.all(
     () => main(),
@@ -357,7 +357,7 @@ test "with a bad approval file, a fill is refused, but a release and --fills sti
 
   Stdin.after(2s, "\t\tf100\r")
   Stdin.after(4s, "\x1b")
-  Stdin.after(5s, "\ry")
+  Stdin.after(5s, "\t\t\ry")
   Stdin.after(7s, "\x11")
   _ = tasks.all(
     () => main(),

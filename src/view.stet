@@ -43,7 +43,6 @@ const hold_columns = [
 pub fn show(edit app: App) {
   now = Clock.now()
   _ = ui.every("clock", tick)
-  if ui.every("refresh", refresh_interval) { app.refresh() }
 
   search_panel(edit app, now)
   if app.selected_security() is some(security) {
@@ -63,6 +62,11 @@ pub fn show(edit app: App) {
   if ui.is_pressed(:char('g'), mods: :ctrl, help: undo_help) { app.undo_release() }
   if ui.is_pressed(:char('r'), mods: :ctrl, help: "reload") { app.reload() }
   if ui.is_pressed(:char('q'), mods: :ctrl, help: "quit") { ui.quit() }
+  if ui.every("refresh", refresh_interval) { app.refresh() }
+
+  // Keys mustn't act on a hold that has only taken the place of the one that the trader chose.
+  if replace(edit app.has_lost_hold, false) and ui.has_focus("holds") { ui.focus("search") }
+
   ui.key_help()
   dialogs.hold_form(edit app, now)
   dialogs.fill_form(edit app)
@@ -197,12 +201,16 @@ fn holds_panel(edit app: App, security: Id<Security>, now: Moment) {
     })
 
     app.selected_order = holds[selected].order
+
+    // A dialog gives the focus back to where it was, which has to be the search however it closes.
     if ui.is_pressed(:enter, help: "release") {
       app.releasing = app.desk.book.choose(holds[selected])
+      ui.focus("search")
     }
 
     if ui.is_pressed(:char('f'), help: "fill") {
       app.filling = FillForm { chosen: app.desk.book.choose(holds[selected]) }
+      ui.focus("search")
     }
 
     uncovered = app.desk.book.uncovered(security, now)

@@ -284,9 +284,9 @@ test "a release asks first, and restores the selected order's shares" {
   expect picker.press("\t\t{down}\r").contains("Release 500 AAPL for order B?")
   expect picker.press(escape).contains("Apple Inc. 7,000 1,500 0 5,500")
 
-  screen = picker.press("\ry")
+  screen = picker.press("\t\t\ry")
   expect screen.contains("Released 500 AAPL") and screen.contains("Apple Inc. 7,000 1,000 0 6,000")
-  expect picker.press("\ry").contains("No pending orders")
+  expect picker.press("\t\t\ry").contains("No pending orders")
   expect Fs.files["holds.csv"] == "order,ticker,shares\n"
 }
 
@@ -351,8 +351,8 @@ test "when the selected hold goes, the next one is selected, or else the last" {
   Fs.write_file("holds.csv", "order,ticker,shares\nA,AAPL,1\nB,AAPL,2\nC,AAPL,3\nD,AAPL,4\n")
   var picker = Picker.start()
   expect picker.press("\t\t{down}{down}\ry").contains("Released 3 AAPL for order C.")
-  expect picker.press("\ry").contains("Released 4 AAPL for order D.")
-  expect picker.press("\ry").contains("Released 2 AAPL for order B.")
+  expect picker.press("\t\t\ry").contains("Released 4 AAPL for order D.")
+  expect picker.press("\t\t\ry").contains("Released 2 AAPL for order B.")
 }
 
 test "when the selected security leaves the list, the next one's first hold is selected" {
@@ -361,7 +361,7 @@ test "when the selected security leaves the list, the next one's first hold is s
   _ = picker.press("{down}\t{down}")
   Fs.write_file("holds.csv", "order,ticker,shares\nB,AAPL,2\nC,AAPL,3\n")
   _ = picker.idle(1s)
-  expect picker.press("\r").contains("Release 2 AAPL for order B?")
+  expect picker.press("\t\t\r").contains("Release 2 AAPL for order B?")
 }
 
 test "a release that can't be saved says so, and keeps the hold" {
@@ -510,13 +510,14 @@ test "a partial fill stays sold through a release and a restart" {
   ] {
     expect picker.press("f{typed}\r").contains(problem)
     expect not picker.press(escape).contains("Record a fill") and Fs.files["holds.csv"] == before
+    _ = picker.press("\t\t")
   }
 
   outcome = picker.press("f250\r")
   expect outcome.contains("Filled 250 TSLA for order A.") and not outcome.contains("not covered")
   expect picker.tesla() == "1,000 350 250 400"
 
-  question = picker.press("\r")
+  question = picker.press("\t\t\r")
   expect question.contains("Order canceled?") and question.contains("Release 350 TSLA")
   _ = picker.press("y")
   expect picker.tesla() == "1,000 0 250 750"
@@ -560,7 +561,7 @@ test "a fill with too little room is recorded, and the rest is sold for 24 hours
   screen = picker.press("f\r")
   expect screen.contains("Filled 800 TSLA for order A. 300 not covered.")
   expect screen.contains("\n200 not covered\n") and picker.tesla() == "500 200 800 0"
-  expect picker.press("\ry").contains("Released 200 TSLA") and picker.tesla() == "500 0 800 0"
+  expect picker.press("\t\t\ry").contains("Released 200 TSLA") and picker.tesla() == "500 0 800 0"
   approve([north])
   expect picker.tesla() == "1,000 0 800 200"
   expect recorded() == [
@@ -604,8 +605,8 @@ test "nothing is filled or released if another picker fills the hold behind the 
   expect picker.press("\r").contains("That hold has changed")
     and picker.tesla() == "1,000 500 100 400"
 
-  expect picker.press("\r").contains("Release 500 TSLA")
-  _ = other.press("f100\r")
+  expect picker.press("\t\t\r").contains("Release 500 TSLA")
+  _ = other.press("\t\tf100\r")
   _ = picker.idle(wait)
   expect picker.press("y").contains("That hold has changed")
     and picker.tesla() == "1,000 400 200 400"
@@ -633,10 +634,10 @@ test "a fill is refused while the approval file is bad, and the record stays as 
   _ = picker.press("f100\r")
   approve([north, "Elm,lots,2027-01-07T16:00:00Z"])
   one_row: List<Text> = ["2027-01-07T10:00:00Z,A,TSLA,100,North,2027-01-07T16:00:00Z"]
-  expect not picker.press("f200\r").contains("Filled 200") and recorded() == one_row
+  expect not picker.press("\t\tf200\r").contains("Filled 200") and recorded() == one_row
   _ = picker.press(escape)
   expect picker.tesla() == "1,000 500 100 400"
-  expect picker.press("\ry").contains("Released 500 TSLA") and recorded() == one_row
+  expect picker.press("\t\t\ry").contains("Released 500 TSLA") and recorded() == one_row
 }
 
 test "a fill that's refused for a bad approval file can be entered again once that's mended" {
@@ -703,16 +704,16 @@ test "an undo puts back what was left after a fill, and a fill is never undone" 
   var picker = Picker.with_holds("A,TSLA,600\n")
   _ = picker.press("f250\r")
   before = recorded()
-  expect picker.press("\ry{undo}").contains("Restored 350 TSLA for order A.")
+  expect picker.press("\t\t\ry{undo}").contains("Restored 350 TSLA for order A.")
   expect picker.tesla() == "1,000 350 250 400" and recorded() == before
-  expect picker.press("\tf\r").contains("Filled 350 TSLA")
+  expect picker.press("\t\tf\r").contains("Filled 350 TSLA")
   expect picker.press(undo).contains("Nothing to undo.") and picker.tesla() == "1,000 0 600 400"
 }
 
 test "there's one step of undo" {
   var picker = Picker.with_holds("A,TSLA,300\nB,TSLA,200\n")
   _ = picker.press("\ry")
-  expect picker.press("\ry{undo}").contains("Restored 200 TSLA for order B.")
+  expect picker.press("\t\t\ry{undo}").contains("Restored 200 TSLA for order B.")
   expect picker.press(undo).contains("Nothing to undo.") and picker.tesla() == "1,000 200 0 800"
 }
 
@@ -749,7 +750,7 @@ test "an undo is refused while its order's ID is in use again" {
 
 test "a release that's refused doesn't take the place of the one to undo" {
   var picker = Picker.with_holds("A,TSLA,100\nB,TSLA,200\n")
-  expect picker.press("\ry\r").contains("Release 200 TSLA for order B?")
+  expect picker.press("\ry\t\t\r").contains("Release 200 TSLA for order B?")
   var other = Picker.start()
   _ = other.press("tsla\t\tf50\r")
   expect picker.press("y").contains("That hold has changed")
@@ -768,7 +769,7 @@ test "an undo waits for a damaged holds file to be mended, but is forgotten at a
 
   io.save("holds.csv", whole)
   expect picker.press(undo).contains("Restored 100 TSLA for order A.")
-  expect picker.press("\t\ry").contains("Released 100 TSLA for order A.")
+  expect picker.press("\t\t\ry").contains("Released 100 TSLA for order A.")
   picker = Picker.start()
   expect picker.press(undo).contains("Nothing to undo.") and saved_holds().is_empty()
 }
@@ -826,10 +827,10 @@ test "Ctrl-G works in any panel, whatever is selected, and leaves the selection 
 
 test "Ctrl-G does nothing in the fill form or the release question" {
   var picker = Picker.with_holds("A,TSLA,100\nB,TSLA,200\n")
-  dialog = picker.press("\ry{each("f", "\r")}")
+  dialog = picker.press("\ry\t\t{each("f", "\r")}")
   expect picker.press(undo) == dialog and saved_holds() == ["B 200 TSLA"]
   _ = picker.press(escape)
-  expect picker.press("{undo}\r").contains("Release 200 TSLA for order B?")
+  expect picker.press("\t\t{undo}\r").contains("Release 200 TSLA for order B?")
   expect saved_holds() == ["B 200 TSLA", "A 100 TSLA"]
 }
 
@@ -868,7 +869,7 @@ test "whichever call to the disk fails, an undo is used up exactly if the hold i
 
 test "whichever call to the disk fails, a release is the one to undo exactly if its hold has gone" {
   var picker = Picker.with_holds("A,TSLA,100\nB,TSLA,200\n")
-  _ = picker.press("\ry\r")
+  _ = picker.press("\ry\t\t\r")
   call = each(0..=calls_in_a_save)
   Fs.failing_calls = [call]
   _ = picker.press("y")
@@ -907,6 +908,14 @@ test "f and Enter fill nothing once another picker has released the selected hol
   _ = other.press("tsla\t\t\ry")
   expect not picker.idle(1s).contains(" A 100\n")
   _ = picker.press("f\r")
+  expect saved_holds() == ["B 200 TSLA"] and recorded().is_empty()
+}
+
+test "a key that comes just as the selected hold is seen to go doesn't act on the next one" {
+  var picker = Picker.on_first_hold()
+  Fs.write_file("holds.csv", "{samples.no_holds}B,TSLA,200\n")
+  picker.pass(each(0s, 1s))
+  _ = picker.press(each("f\r", "\x12f\r", "\ry", "\x12\ry"))
   expect saved_holds() == ["B 200 TSLA"] and recorded().is_empty()
 }
 
