@@ -926,6 +926,36 @@ test "the focus stays on its hold when another picker releases a different one" 
   expect picker.press("f").contains("Holding 100 TSLA for order A")
 }
 
+// Presses the keys, of which the last makes a save that fails at its very end. Returns the screen's
+// words on one line.
+fn Picker.press_failing_late(edit self, keys: Str) -> Text {
+  Fs.syncs_before_failure = 1  // The new file is synced, but not its folder.
+  @press(keys).replace("\n", " ")
+}
+
+const check_the_holds = "so check the holds. Can't save the holds: "
+
+test "a fill that may have been saved closes its form, and says so" {
+  var picker = Picker.on_first_hold("{samples.no_holds}A,TSLA,600\n")
+  screen = picker.press_failing_late("f250\r")
+  expect screen.contains("May have filled 250 TSLA for order A, {check_the_holds}")
+  expect not screen.contains("Record a fill") and screen.contains("Tesla Inc. 1,000 350 250 400")
+}
+
+test "a hold that may have been saved closes its form, and says so" {
+  var picker = Picker.on_first_hold("{samples.no_holds}A,TSLA,600\n")
+  screen = picker.press_failing_late("\t\rB\r100\r")
+  expect screen.contains("May have held 100 TSLA for order B, {check_the_holds}")
+  expect not screen.contains("Hold TSLA") and screen.contains("Tesla Inc. 1,000 700 0 300")
+}
+
+test "a release that may have been saved says so, and can be undone" {
+  var picker = Picker.on_first_hold("{samples.no_holds}A,TSLA,600\nB,TSLA,100\n")
+  screen = picker.press_failing_late("{down}\ry")
+  expect screen.contains("May have released 100 TSLA for order B, {check_the_holds}")
+  expect screen.contains("ctrl+g undo") and screen.contains("Tesla Inc. 1,000 600 0 400")
+}
+
 type Action = letter | digit | enter | tab | down | escape | yes | place | fill | undo
 
 table keys_for(action: Action) -> Str {
