@@ -1,5 +1,6 @@
-// Undo, while other traders are at work on the same holds file.
+// Changes to the holds, while the disk fails and other traders are at work on the same file.
 import clock { FakeClock }
+import io
 import sim
 import system { FakeLog }
 import tasks
@@ -91,4 +92,152 @@ test "whatever fails, a hold comes back whole and at most once, though it's fill
   expect (restored == 100 and app.undoable is none) or (restored == 0 and not answers.has(true))
   expect after.holds.filter(it => it.order != "A") == before.holds
   expect after.parts.filter(it => it.order != "A") == before.parts
+}
+
+table Change | done: Str  | maybe: Str {
+  hold       | "Held"     | "May have held 100"
+  fill       | "Filled"   | "May have filled 40"
+  release    | "Released" | "May have released 100"
+  undo       | "Restored" | "May have restored 100"
+}
+
+// Starts a picker, and takes it to the last key of a change to order A.
+fn ready_for(change: Change) -> App {
+  hold = tesla("A", 100)
+  if change is :undo { return after_release(hold) }
+
+  var app = App.new(open_desk(), Zone.new_utc())
+  if change is :hold {
+    app.form = HoldForm {
+      security: samples.id_of(app.desk.book, "TSLA"),
+      order: "A",
+      shares: "100",
+    }
+
+    return app
+  }
+
+  app.desk.place(hold)
+  chosen = app.desk.book.choose(hold)
+  if change is :fill {
+    app.filling = FillForm { chosen, shares: "40" }
+  } else {
+    app.releasing = chosen
+  }
+
+  app
+}
+
+fn App.make(edit self, change: Change) {
+  @notice = none
+  match change {
+    :hold => @submit_form()
+    :fill => @submit_fill()
+    :release => @confirm_release()
+    :undo => @undo_release()
+  }
+}
+
+// Returns what the trader is being told, which is in the form if that's still open.
+fn App.told(self) -> Text {
+  @form?.problem else @filling?.problem else @notice?.text else ""
+}
+
+fn rows_of_a() -> List<Text> {
+  Fs.files["holds.csv"].utf8_lossy().lines().filter(it => it.starts_with("A,")).map(it => "{it}")
+}
+
+fn expect_truthful(told: Str, change: Change, has_changed: Bool) {
+  if told.starts_with("May have") {
+    expect told.starts_with("{change.maybe} TSLA for order A, so check the holds. Can't save")
+  } else {
+    expect told.starts_with(change.done) == has_changed
+    expect has_changed or told.contains("Can't ")
+  }
+}
+
+// A save does fewer things to the disk than this, as the tests that use it check.
+const calls_in_a_save = 60
+
+test "wherever the disk fails, once or for good, the trader is told the truth about the file" {
+  (change, call, is_for_good) = (each(Change.all), each(0..=calls_in_a_save), each(false, true))
+  var app = ready_for(change)
+  before = rows_of_a()
+  Fs.failing_calls = [call] + List.filled(if is_for_good { 1000 } else { 0 }, 0)
+  app.make(change)
+  told = app.told()
+  expect call < calls_in_a_save or told.starts_with(change.done)
+  expect_truthful(told, change, rows_of_a() != before)
+
+  // If the file can be looked at again, a save that didn't happen is known not to have.
+  expect is_for_good or rows_of_a() != before or not told.starts_with("May have")
+}
+
+// Runs `picker`, and stops it for `meanwhile` before one of its calls to the disk, trying each.
+fn with_pause(picker: concurrent fn(), meanwhile: concurrent fn()) {
+  call = each(1..=calls_in_a_save)
+  (code, paused) = sim.pause_at_file_operation(
+    call,
+    1m,
+    () => sim.process(() => {
+      picker()
+      0
+    }),
+    _ => meanwhile(),
+  )
+
+  expect code == 0
+  if call == 1 { expect paused is not none }
+  if call == calls_in_a_save { expect paused is none }
+}
+
+test "whenever another picker saves during one that fails late, the trader is told the truth" {
+  change = each(Change.all)
+  var other = open_desk()
+  other.place(tesla("B", 100))
+  (ready, before) = (ready_for(change), rows_of_a())
+  Fs.syncs_before_failure = 1  // The new file is synced, but not its folder.
+  with_pause(
+    () => {
+      var app = copy ready
+      app.make(change)
+      expect_truthful(app.told(), change, rows_of_a() != before)
+    },
+    () => {
+      // Except after a fill, this gives the file its old size again.
+      var desk = copy other
+      syncs_left = replace(edit Fs.syncs_before_failure, none)
+      if change is :release {
+        desk.place(tesla("C", 100)) catch _ {}
+      } else {
+        desk.release(desk.book.choose(tesla("B", 100))) catch _ {}
+      }
+
+      Fs.syncs_before_failure = syncs_left
+    },
+  )
+}
+
+test "a release that wasn't saved can't be undone, whenever another picker fills its hold" {
+  io.save("approvals.csv", samples.north_thousand)
+  var ready = App.new(open_desk(), Zone.new_utc())
+  ready.desk.place(tesla("A", 600))
+  ready.releasing = ready.desk.book.choose(tesla("A", 600))
+  Fs.failing_syncs = 1  // The new file can't be synced, so it never replaces the old one.
+  with_pause(
+    () => {
+      var app = copy ready
+      app.confirm_release()
+      app.undo_release()
+      expect app.told() == "Nothing to undo."
+    },
+    () => {
+      var desk = copy ready.desk
+      if Fs.failing_syncs == 0 { fill_a(edit desk) }
+    },
+  )
+
+  var desk = open_desk()
+  fill_a(edit desk)  // The pause may have come too soon for a fill.
+  expect saved().holds.is_empty() and saved().parts.map(it => it.shares) == [600]
 }
