@@ -26,6 +26,8 @@
 12. An undo puts back the whole hold or nothing, and never puts it back twice.
 13. An undo never changes another hold or the record of fills.
 14. A wait for a save never changes what my keys mean, but for the limit that README.md gives.
+15. When the picker tells me that a hold, a fill, a release or an undo was refused or can't be
+    saved, without "May have", it hasn't changed the holds file.
 
 ## Other rules
 - A fill uses up its borrow, and isn't a release, though SPEC.md still calls it one.
@@ -78,10 +80,10 @@
   refused.
 - A hold, a fill or a release counts only once it's saved. All are refused while the holds file is
   damaged or has gone, or if another picker keeps it busy for 3 seconds.
-- A save that fails at its very end says that it can't save, though the change is in the file. The
-  screen follows the file, and so does undo: such a release can be undone, and such an undo is used
-  up. If the picker can't tell whether an undo was saved, it's used up too, and the message says to
-  check the holds.
+- A save that fails says "May have held", "filled", "released" or "restored", and then the reason,
+  unless the picker can see that the file wasn't replaced. The screen follows the file. Such an undo
+  is used up. Such a release becomes the one to undo only if its hold is then seen to have gone with
+  no fill.
 - The selected security and hold stay selected as others come and go. If the hold goes, the next one
   is selected, or else the last. If the security goes, the best match is.
 - When the focus goes back to the search by itself, the search's text and the selection stay. The

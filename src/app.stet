@@ -57,6 +57,11 @@ pub fn App.selected_security(self) -> Id<Security>? { @matches.get(@selected) }
 
 fn App.notify(edit self, take text: Text) { @notice = Notice { text, posted: Clock.monotonic() } }
 
+// Says that a change may be in the file, though its save failed. `verb` is such as "filled".
+fn App.notify_unsure(edit self, verb: Str, hold: Hold, problem: FileProblem) {
+  @notify("May have {verb} {wording.hold(hold)}, so check the holds. {problem.message}")
+}
+
 // Returns the last notice, until it has had its time.
 pub fn App.current_notice(self) -> Text? {
   notice = try @notice
@@ -116,7 +121,8 @@ pub fn App.open_form(edit self) {
   if @selected_security() is some(security) { @form = HoldForm { security } }
 }
 
-// Places the form's hold. If that's refused, the form stays open and says why.
+// Places the form's hold. If that's refused, the form stays open and says why. It closes if the
+// hold may have been saved.
 pub fn App.submit_form(edit self) {
   edit form = @form else return
   order = parse_symbol(form.order) else {
@@ -136,6 +142,11 @@ pub fn App.submit_form(edit self) {
       FileProblem(problem) => problem.message
     }
 
+    if e is FileProblem(problem) and problem.may_be_saved {
+      @notify_unsure("held", hold, problem)
+      @form = none
+    }
+
     return @refresh()
   }
 
@@ -145,7 +156,7 @@ pub fn App.submit_form(edit self) {
 }
 
 // Records the form's fill. If that's refused, the form stays open and says why, unless its hold has
-// changed or gone, which no second try could mend.
+// changed or gone, which no second try could mend. It also closes if the fill may have been saved.
 pub fn App.submit_fill(edit self) {
   edit form = @filling else return
   (hold, typed) = (form.chosen.hold, unicode.trim(form.shares))
@@ -162,6 +173,9 @@ pub fn App.submit_fill(edit self) {
 
     if e is Refusal(:not_held | :changed(_)) {
       @notify(form.problem)
+      @filling = none
+    } else if e is FileProblem(problem) and problem.may_be_saved {
+      @notify_unsure("filled", Hold { ..hold, shares }, problem)
       @filling = none
     }
 
@@ -182,14 +196,14 @@ pub fn App.confirm_release(edit self) {
 
   asked = @releasing.take() else return
   @desk.release(asked) catch e {
-    @notify(match e {
-      Refusal(refusal) => wording.refusal(refusal)
-      FileProblem(problem) => problem.message
-    })
-
     @refresh()
-    if e is FileProblem(problem) and problem.may_be_saved and @desk.book.is_released(asked) {
-      @undoable = asked.hold
+    match e {
+      Refusal(refusal) => @notify(wording.refusal(refusal))
+      FileProblem(problem) if problem.may_be_saved => {
+        @notify_unsure("released", asked.hold, problem)
+        if @desk.book.is_released(asked) { @undoable = asked.hold }
+      }
+      FileProblem(problem) => @notify(problem.message)
     }
 
     return
@@ -226,7 +240,7 @@ pub fn App.undo_release(edit self) {
     // If the hold did get back, it could be filled before a second try put it back again.
     if e is FileProblem(problem) and problem.may_be_saved {
       @undoable = none
-      @notify("May have restored {wording.hold(hold)}, so check the holds. {reason}")
+      @notify_unsure("restored", hold, problem)
     } else {
       @notify("Can't restore {wording.hold(hold)}. {reason}")
     }

@@ -376,9 +376,9 @@ test "a release that can't be saved says so, and keeps the hold" {
 test "a release that fails once the file is replaced says so, and the screen shows the file" {
   var picker = Picker.start()
   _ = picker.press("\rA\r1000\r")
-  Fs.syncs_before_failure = 1  // The new file is synced, but not its folder.
-  screen = picker.press("\t\t\ry")
-  expect screen.contains("Can't save the holds") and screen.contains("Apple Inc. 7,000 0 0 7,000")
+  screen = picker.press_failing_late("\t\t\ry")
+  expect screen.contains("May have released 1,000 AAPL for order A, {check_the_holds}")
+  expect screen.contains("Apple Inc. 7,000 0 0 7,000")
 }
 
 test "a changed file is loaded by itself, and the selection stays on its security" {
