@@ -54,6 +54,14 @@ test "it won't start on a bad approval file" {
   expect main() == 1 and Log.lines.any(line => line.contains("no column named ticker"))
 }
 
+test "it won't start on approvals whose rows are joined by stray quotes" {
+  run_as_written()
+  Fs.write_file("approvals.csv", samples.stray_quotes)
+  Stdin.after(1s, "\x11")
+  expect main() == 1
+  expect Log.lines == ["locate-picker: Can't load the approvals: line 2: issuer has a line break"]
+}
+
 test "it won't start on a holds file whose name is mistyped, and creates nothing" {
   run_as_written()
   name = each("hold.csv", "desk/holds.csv", "approvals.csv/holds.csv")

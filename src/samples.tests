@@ -30,6 +30,15 @@ pub const three_thousands = """
 
   """
 
+// As CSV this is one row, whose issuer runs from Foo to Baz.
+pub const stray_quotes = """
+  ticker,issuer,lender,shares,expires
+  X,"Foo,North,10,2099-01-01T00:00:00Z
+  Y,Bar,North,20,2099-01-01T00:00:00Z
+  Z,Baz",North,3000,2099-01-01T00:00:00Z
+
+  """
+
 pub const no_holds = "order,ticker,shares\n"
 
 pub const two_holds = "{no_holds}A,TSLA,100\nB,TSLA,200\n"

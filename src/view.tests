@@ -431,6 +431,16 @@ test "Ctrl-R reloads at once, and a warning stays until a bad file is mended" {
   expect not picker.press("\x12").contains("Can't load")
 }
 
+test "approvals that are joined by stray quotes leave the last good figures, and allow no hold" {
+  Fs.write_file("approvals.csv", samples.three_thousands)
+  var picker = Picker.start()
+  Fs.write_file("approvals.csv", samples.stray_quotes)
+  screen = picker.idle(1s).replace("\n", " ")
+  expect screen.contains("Figures may be out of date") and screen.contains("line 2: issuer")
+  expect screen.contains("Tesla Inc. 1,000 0 0 1,000") and screen.contains("3 matches")
+  expect picker.press("tsla\rA\r1\r").contains("Hold TSLA") and saved_holds().is_empty()
+}
+
 test "Ctrl-R says that all is up to date only if it is" {
   var picker = Picker.start()
   expect picker.press("\x12").contains("are up to date")
