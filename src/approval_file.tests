@@ -57,4 +57,35 @@ test "an unquoted comma in a count, or a second shares column, isn't read as ano
   expect problem("ticker,issuer,lender,shares,expires,Shares\n").contains("the same name")
 }
 
+test "wherever two stray quotes fall, no row is lost or joined to another" {
+  turn = each(0..5)  // Each column takes each place.
+  var grid = List<Text>()
+  for line in samples.stray_quotes.replace("\"", "").lines() {
+    cells = line.split(',').list()
+    for i in 0..5 { grid.push(cells[(i + turn) % 5]) }
+  }
+
+  ending = each("\n", "\r\n")
+  whole = parse(grid.chunks(5).map(it => it.join(",")).join(ending))
+  opening = each(0..grid.size)
+  closing = each(opening..grid.size)
+  grid[opening].insert(0, "\"")
+  grid[closing].add("\"")
+  listings = parse(grid.chunks(5).map(it => it.join(",")).join(ending)) catch _ {
+    expect opening != closing
+    return
+  }
+
+  expect listings == whole
+}
+
+test "a line break in a ticker, an issuer or a lender is refused by its column and first line" {
+  (column, line_break) = (each(0..3), each("\n", "\r\n", "\r"))
+  var cells: List<Text> = ["A", "Acme", "Elm", "1", "2027-01-07T16:00:00Z"]
+  good = cells.join(",")
+  cells[column] = "\"{each("A{line_break}B", "{line_break}A", "A{line_break}")}\""
+  expect problem("{header.trim()},note\n{good},\"two\nlines\"\n{cells.join(",")},\n")
+    == "line 4: {columns[column]} has a line break"
+}
+
 test "no row makes the reader panic" (row: Text) { _ = problem(header + row) }
