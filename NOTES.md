@@ -68,6 +68,9 @@
   don't keep it listed. After a restart it has no issuer's name.
 - One bad row or blank cell refuses the whole approval file. An approval may be for 0 shares, but a
   hold is for at least 1.
+- A line break in an approval's ticker, issuer or lender is an LF or a CR anywhere in its cell, even
+  at an end that would be trimmed. The message names the column, and the line where that row starts.
+  The holds file may have them.
 - A bad or missing file at the start ends the program with exit code 1, and so does `--new-holds` if
   the holds file exists. No holds file is created if the approval file is bad or missing.
 - A holds file has to end with LF or CR LF, so an empty one is damaged too, and is said to be

@@ -22,6 +22,14 @@ pub fn parse(contents: [u8]) -> List<Listing> {
 }
 
 fn parse_row(reader: csv.Reader) -> Listing {
+  // Two stray quotes make one cell of all the rows between them. That's never a number or a time,
+  // but would pass for a name.
+  for column in ["ticker", "issuer", "lender"] {
+    if reader.get(column) is some(text) and (text.has('\n') or text.has('\r')) {
+      fail error.other("line {reader.line}: {column} has a line break")
+    }
+  }
+
   shares = parse_shares(cell(reader, "shares"))
     else fail error.other("line {reader.line}: shares must be a whole number, 0 or more")
   expires = time.parse(cell(reader, "expires"))

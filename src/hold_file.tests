@@ -118,6 +118,12 @@ test "orders and tickers are trimmed, and can't be blank" {
   expect problem("{first_line}A,{space},1\n") == "line 2: ticker is blank"
 }
 
+test "a ticker or a lender that was saved with a line break still reads" {
+  noon = "2027-01-07T12:00:00Z"
+  found = parse("{heading}A,\"F\nG\",1,{noon},\"Elm\nTrust\",{noon}\nA,\"F\nG\",2,,,\n")
+  expect found.holds[0].ticker == "F\nG" and found.parts[0].lender == "Elm\nTrust"
+}
+
 test "no row makes the reader panic" (row: Text) {
   _ = problem("order,ticker,shares\n{row},1\n")
   _ = problem("{heading}A,F,1,{row},Elm,{row}\n")
