@@ -57,6 +57,13 @@ test "an unquoted comma in a count, or a second shares column, isn't read as ano
   expect problem("ticker,issuer,lender,shares,expires,Shares\n").contains("the same name")
 }
 
+test "unused columns may share a name, and have line breaks" {
+  row = "TSLA,\"Tesla, Inc.\",North,1000,2099-01-01T00:00:00Z,5,\"first line\nsecond line\"\n"
+  listings = parse("{header.trim()},{each("note", "Note")},note\n{row}")
+  expect listings.map(it => "{it.approval.shares} {it.security.ticker}") == ["1000 TSLA"]
+  expect problem("{header.trim()},Shares,note\n{row}") == "it has more than one column named shares"
+}
+
 test "wherever two stray quotes fall, no row is lost or joined to another" {
   turn = each(0..5)  // Each column takes each place.
   var grid = List<Text>()
