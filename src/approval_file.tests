@@ -64,6 +64,41 @@ test "unused columns may share a name, and have line breaks" {
   expect problem("{header.trim()},Shares,note\n{row}") == "it has more than one column named shares"
 }
 
+table Heading | text: Str      | repeats: Str? {
+  note        | "note"         | none
+  loud_note   | " Note"        | none
+  blank       | ""             | none
+  space       | " "            | none
+  near_miss   | "shares 2"     | none
+  ticker      | "ticker"       | "ticker"
+  issuer      | "ISSUER"       | "issuer"
+  lender      | " lender "     | "lender"
+  shares      | "Shares\u{a0}" | "shares"
+  expires     | "\"expires\""  | "expires"
+}
+
+test "more columns change nothing, wherever they are, unless one repeats a column that's used" (
+  added: [(Heading, u8); 3],
+) {
+  var names = columns.map(it => "{it}")
+  var cells: List<Text> = ["A", "Acme", "Elm", "1", "2027-01-07T16:00:00Z"]
+  plain = parse(header + cells.join(","))
+  extras = added.first_items(each(1..=3))
+  for (heading, place) in extras {
+    position = Int(place) % (names.size + 1)
+    names.insert(position, heading.text)
+    cells.insert(position, "\"9\n9\"")
+  }
+
+  text = "{names.join(",")}\n{cells.join(",")}\n"
+  repeated = extras.filter_map(((heading, _)) => heading.repeats)
+  if repeated.is_empty() {
+    expect parse(text) == plain
+  } else {
+    expect repeated.any(it => problem(text) == "it has more than one column named {it}")
+  }
+}
+
 test "wherever two stray quotes fall, no row is lost or joined to another" {
   turn = each(0..5)  // Each column takes each place.
   var grid = List<Text>()
