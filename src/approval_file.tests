@@ -54,7 +54,8 @@ test "a blank cell in any column is refused" {
 test "an unquoted comma in a count, or a second shares column, isn't read as another number" {
   expect problem("ticker,issuer,lender,expires,shares\nA,Acme,Elm,2027-01-07T16:00:00Z,1,900")
     .contains("line 2")
-  expect problem("ticker,issuer,lender,shares,expires,Shares\n").contains("the same name")
+  expect problem("ticker,issuer,lender,shares,expires,Shares\n")
+    == "it has more than one column named shares"
 }
 
 test "unused columns may share a name, and have line breaks" {
@@ -128,6 +129,11 @@ test "a line break in a ticker, an issuer or a lender is refused by its column a
   cells[column] = "\"{each("A{line_break}B", "{line_break}A", "A{line_break}")}\""
   expect problem("{header.trim()},note\n{good},\"two\nlines\"\n{cells.join(",")},\n")
     == "line 4: {columns[column]} has a line break"
+}
+
+test "a line break is named though its quotes also leave the row short" {
+  joined = samples.stray_quotes.replace("Baz\",North", "Baz,North\"")
+  expect problem(joined) == "line 2: issuer has a line break"
 }
 
 test "no row makes the reader panic" (row: Text) { _ = problem(header + row) }
