@@ -1,9 +1,7 @@
 # Notes
 
 ## Open questions
-- **Should an undo put back a hold whose shares are no longer usable?** The ticket for undo doesn't
-  say. It's refused, since rule 3 outranks it. So a hold that wasn't covered when it was released
-  can't be put back until there are shares for all of it.
+None.
 
 ## Rules that must always hold
 1. An approval never counts once its expiry is at or before the current time.
@@ -76,7 +74,8 @@
 - A holds file has to end with LF or CR LF, so an empty one is damaged too, and is said to be
   unfinished. The approval file needs no last line break.
 - An undo is judged and saved as a new hold is, so whatever would refuse that refuses it. The
-  message names the hold and says why, and the undo can be tried again.
+  message names the hold and says why, and the undo can be tried again. So a hold that wasn't
+  covered when it was released can't be put back until there are shares for all of it.
 - An undo leaves the search and the selected security as they are, and does nothing in a dialog. The
   key help shows it only while there's a release to undo. Otherwise it says "Nothing to undo."
 - Only a later release in the same picker takes the place of the one to undo, and not if it's
