@@ -23,79 +23,76 @@ None.
 11. A fill never charges an expired approval, or more than an approval's room.
 12. An undo puts back the whole hold or nothing, and never puts it back twice.
 13. An undo never changes another hold or the record of fills.
-14. A wait for a save never changes what my keys mean, but for the limit that README.md gives.
+14. A wait for a save never changes what my keys mean, but for the two limits that README.md gives.
 15. When the picker tells me that a hold, a fill, a release or an undo was refused or can't be
-    saved, without "May have", it hasn't changed the holds file.
+    saved, without "May have", it hasn't changed the holds file, but for the limit that README.md
+    gives.
 
 ## Other rules
+
+### Holds, fills, releases and undos
+- An order has one hold across all securities, of at least 1 share, against a security's total and
+  not one lender. Any trader may fill or release it. Once it has gone, its ID may be used again.
+- Shares are typed as digits, with any commas in their usual places. A fill of more than is held is
+  refused.
+- A change counts only once it's saved. It's judged at the instant that it's made, after any wait
+  for another picker, by the files and the time as they are then. The first of these refuses it:
+  1. The holds file is damaged or has gone, or another picker keeps it busy for 3 seconds.
+  2. For a fill or a release, its hold has changed or gone since the dialog opened. An equal hold
+     that has taken its place counts as changed, unless the release and the new hold both came
+     between two reloads, with no fill.
+  3. For all but a release, the approval file is bad or missing, since it may have withdrawn an
+     approval.
+  4. For a hold or an undo, its order has a hold already.
+  5. There are too few shares.
+- A refused form stays open and says why, unless its hold has changed or gone. Then it closes, as
+  the release question always does, and the message says which happened.
+- A release that fails leaves the earlier one to undo. One that may have been saved takes its place
+  only if its hold is then seen to have gone with no fill.
 - A fill uses up its borrow, and isn't a release, though SPEC.md still calls it one.
-- New holds and fills are refused while the approval file is bad or missing, since it may have
-  withdrawn an approval. The last good figures stay on the screen with a warning, and releases still
-  work.
-- Identical approval rows both count.
+- For a fill, a security's rows with the same lender and instant of expiry are one approval, and a
+  lender's case matters. Its room is its shares less all that's been charged to it, or 0. Approvals
+  that expire together are charged in their lenders' order, by character code. A part has at least 1
+  share, and one with no lender comes last.
 - Time is the computer's clock, even if it's set back, which can revive an expired approval.
-- A hold is against a security's total, and not one lender. The holds panel's "not covered" is held
-  plus sold less approved, but no more than is held.
-- An order has one hold across all securities. Any trader may fill some or all of it, or release all
-  that's left. Once it has gone, its ID may be used again.
-- A fill's shares are typed as for a hold. Blank means all that's held, and more is refused.
-- If a hold has changed or gone since its fill form or its release question opened, nothing is
-  filled or released. The dialog closes, and the message says which happened. After any other
-  refusal, the fill form stays open. An equal hold that has taken the first one's place counts as
-  changed, unless the release and the new hold both came between two reloads, with no fill.
-- For a fill, a security's rows with the same lender and instant of expiry are one approval. Its
-  room is its shares less all that's been charged to it, or 0. A lender's case matters.
-- A fill takes the room of its security's unexpired approvals, earliest expiry first, and then by
-  lender in order of character code. What it takes from each is one part, of at least 1 share.
-- A fill with too little room is still recorded. The rest is a last part with no lender, which
-  expires 24 hours after the fill. The outcome says how many shares were "not covered".
-- A part counts as sold until the expiry that it was charged with, even if that approval is then
-  cut, changed or withdrawn. It stays in the record after that.
-- `--fills` prints a row for each part in the order recorded, with times in UTC, rounded down to the
-  second. It doesn't read the approval file, and changes nothing. A missing or damaged holds file,
-  or `--new-holds` with it, gives a message, no CSV and exit code 1.
-- Typing is as quick with 100,000 fills on record as with none.
-- Tickers and order IDs are trimmed, in the holds file too, where a blank one counts as damage.
-  Their case matters, since TpC and TPC are different securities. Ticker order is by character code.
+
+### The search
 - A search ignores case and accents, and its words all have to match the ticker or all match the
   name. The better of the two scores counts, and a whole ticker beats every other match. The ticker
   that's typed letter for letter is first, and other whole tickers match equally well. So typing TpC
-  lists TpC first, and typing TPC or tpc lists TPC first.
-- If a ticker's rows spell its issuer differently, the first is used.
+  lists TpC first, and typing TPC or tpc lists TPC first. Ticker order is by character code.
 - A security that has left the approval file is listed for as long as it has a hold, and fills alone
   don't keep it listed. After a restart it has no issuer's name.
-- One bad row or blank cell refuses the whole approval file. An approval may be for 0 shares, but a
-  hold is for at least 1.
-- A line break in an approval's ticker, issuer or lender is an LF or a CR anywhere in its cell, even
-  at an end that would be trimmed. The message names the column, and the line where that row starts.
-  The holds file may have them.
-- A bad or missing file at the start ends the program with exit code 1, and so does `--new-holds` if
-  the holds file exists. No holds file is created if the approval file is bad or missing.
-- A holds file has to end with LF or CR LF, so an empty one is damaged too, and is said to be
-  unfinished. The approval file needs no last line break.
-- An undo is judged and saved as a new hold is, so whatever would refuse that refuses it. The
-  message names the hold and says why, and the undo can be tried again. So a hold that wasn't
-  covered when it was released can't be put back until there are shares for all of it.
-- An undo leaves the search and the selected security as they are, and does nothing in a dialog. The
-  key help shows it only while there's a release to undo. Otherwise it says "Nothing to undo."
-- Only a later release in the same picker takes the place of the one to undo, and not if it's
-  refused.
-- A hold, a fill or a release counts only once it's saved. All are refused while the holds file is
-  damaged or has gone, or if another picker keeps it busy for 3 seconds.
-- A save that fails says "May have held", "filled", "released" or "restored", and then the reason,
-  unless the picker can see that the file wasn't replaced. The screen follows the file. Such an undo
-  is used up. Such a release becomes the one to undo only if its hold is then seen to have gone with
-  no fill.
-- The selected security and hold stay selected as others come and go. If the hold goes, the next one
-  is selected, or else the last. If the security goes, the best match is.
-- When the focus goes back to the search by itself, the search's text and the selection stay. The
-  selected hold counts as gone if its order has no hold on that security any more, or if the
-  security has left the list. One that has only changed its shares keeps the focus.
+- Typing is as quick with 100,000 fills on record as with none.
+
+### The screen
+- The search's text, the selected security and the selected hold stay as they are through reloads,
+  undos and moves of the focus. If the security leaves the list, the best match is selected. If the
+  order no longer has a hold on it, the next hold is, or else the last. Either way the selected hold
+  counts as gone, but one that has only changed its shares keeps the focus.
+- The screen catches up with an expiry within a tenth of a second. While a file is bad or missing,
+  the last good figures stay, with a warning, which names the approval file if both are.
+- The outcome of a hold, a fill, a release, an undo or a reload is shown for 6 seconds from when
+  it's known. A fill's says how many shares were "not covered", and a refused undo's names the hold.
+- The key help shows Ctrl-G only while there's a release to undo. Otherwise that key says "Nothing
+  to undo."
+- The holds panel's "not covered" is held plus sold less approved, but no more than is held.
 - In the holds and approvals panels, an order ID or a lender that's too wide keeps its start and its
   end, with `…` between them. They share the room equally, and the end gets any odd column. A wide
   character is never split, and the column that it leaves stays empty.
-- The outcome of a hold, a fill, a release, an undo or a reload is shown for 6 seconds from when
-  it's known.
-- The screen catches up with an expiry within a tenth of a second, and a hold or a fill is judged at
-  the instant that it's made. That's after any wait for another picker, by the approval file and the
-  time as they are then.
+
+### The files
+- Tickers and order IDs are trimmed, in the holds file too, where a blank one counts as damage.
+  Their case matters, since TpC and TPC are different securities.
+- One bad row or blank cell refuses the whole approval file. Its shares may be 0, and have no
+  commas. Identical rows both count. If a ticker's rows spell its issuer differently, the first is
+  used.
+- A line break in an approval's ticker, issuer or lender is an LF or a CR anywhere in its cell, even
+  at an end that would be trimmed. The message names the column, and the line where that row starts.
+- A holds file has to end with LF or CR LF, so an empty one is damaged too, and is said to be
+  unfinished.
+- A start that's refused ends with exit code 1, as it does if a file is bad or missing, or the holds
+  stay busy for 3 seconds. No holds file is created if the approval file is bad or missing.
+- `--fills` prints the parts in the order recorded, with times rounded down to the second, and never
+  waits for another picker. A missing or damaged holds file, or `--new-holds` with it, gives a
+  message, no CSV and exit code 1.
