@@ -5,7 +5,7 @@ import sim
 import system { FakeLog }
 import tasks
 import ./hold_file
-import ./samples { at }
+import ./helpers/samples { at }
 
 with Clock = FakeClock { ms: at("10:00:00").ms() },
   Fs, Disk, FileInfo, FileControl = samples.disk(),

@@ -1,4 +1,4 @@
-import ./samples { at, header }
+import ./helpers/samples { at, header }
 
 fn problem(contents: [u8]) -> Text {
   _ = parse(contents) catch e { return "{e}" }

@@ -1,5 +1,5 @@
 import ./approval_file
-import ./samples { at, book_of, header, id_of }
+import ./helpers/samples { at, book_of, header, id_of }
 
 test "an approval stops counting at the instant that it expires" {
   book = book_of(samples.approvals)

@@ -1,5 +1,5 @@
 import ./book { Shares }
-import ./samples { at }
+import ./helpers/samples { at }
 
 fn tesla(shares: HeldShares) -> Fill {
   Fill { time: at("10:00:00"), order: "A", ticker: "TSLA", shares }

@@ -2,7 +2,7 @@ import clock { FakeClock }
 import sim
 import system { FakeDisk, FakeLog }
 import tasks
-import ./samples { at, header, id_of, take_a_turn }
+import ./helpers/samples { at, header, id_of, take_a_turn }
 
 with Clock = FakeClock { ms: at("10:00:00").ms() },
   Fs, Disk, FileInfo, FileControl = samples.disk(),

@@ -1,5 +1,5 @@
 import ./book
-import ./samples { at }
+import ./helpers/samples { at }
 
 fn problem(contents: [u8]) -> Text {
   _ = parse(contents) catch e { return "{e}" }

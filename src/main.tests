@@ -6,7 +6,8 @@ import system { FakeEnv, FakeLog, FakeStdin, FakeStdout }
 import tasks
 import unix { FakeTerminal }
 import extra/tui
-import ./samples { take_a_turn }
+import ./helpers/keys { Stroke, down, escape, interrupt, quit, reload, sent_for, undo, up }
+import ./helpers/samples { take_a_turn }
 
 with Env = FakeEnv { vars: Map(), arguments: ["approvals.csv", "holds.csv"] },
   Fs, Disk, FileInfo, FileControl = samples.disk(),
@@ -19,7 +20,7 @@ with Env = FakeEnv { vars: Map(), arguments: ["approvals.csv", "holds.csv"] },
 test "Ctrl-Q quits, and the terminal is put back" {
   // If the key were lost, the program would rightly keep running.
   run_as_written()
-  Stdin.after(1s, "\x11")
+  Stdin.after(1s, quit)
   expect main() == 0 and Terminal.mode is :normal
   expect Stdout.out.contains("Apple Inc.")
 }
@@ -27,13 +28,13 @@ test "Ctrl-Q quits, and the terminal is put back" {
 test "times are shown in the computer's time zone" {
   run_as_written()
   Env.vars["TZ"] = "EST5"
-  Stdin.after(1s, "\x11")
+  Stdin.after(1s, quit)
   expect main() == 0 and Stdout.out.contains("2027-01-07 11:00:00 EST")
 }
 
 test "Ctrl-C isn't a success" {
   run_as_written()
-  Stdin.after(1s, "\x03")
+  Stdin.after(1s, interrupt)
   expect main() == 130
 }
 
@@ -57,7 +58,7 @@ test "it won't start on a bad approval file" {
 test "it won't start on approvals whose rows are joined by stray quotes" {
   run_as_written()
   Fs.write_file("approvals.csv", samples.stray_quotes)
-  Stdin.after(1s, "\x11")
+  Stdin.after(1s, quit)
   expect main() == 1
   expect Log.lines == ["locate-picker: Can't load the approvals: line 2: issuer has a line break"]
 }
@@ -66,7 +67,7 @@ test "it won't start on a holds file whose name is mistyped, and creates nothing
   run_as_written()
   name = each("hold.csv", "desk/holds.csv", "approvals.csv/holds.csv")
   Env.arguments = ["approvals.csv", name]
-  Stdin.after(1s, "\x11")
+  Stdin.after(1s, quit)
   expect main() == 1 and io.list_names(".") == ["approvals.csv", "holds.csv"]
   expect Log.lines == [
     "locate-picker: Can't open the holds: \"{name}\": no such file or folder. "
@@ -83,7 +84,7 @@ test "a hold is still there after SIGTERM and a restart, and can be released" {
   expect Fs.files["holds.csv"] == "order,ticker,shares\nORD-1,F,250\n"
 
   Stdin.after(1s, "\t\t\ry")
-  Stdin.after(2s, "\x11")
+  Stdin.after(2s, quit)
   expect main() == 0 and Fs.files["holds.csv"] == "order,ticker,shares\n"
 }
 
@@ -102,7 +103,7 @@ fn screen() -> Text {
 
 // Runs the picker, types these keys and quits. Returns the words that it showed before the keys.
 fn first_screen(then: Str = "") -> Text {
-  Stdin.after(2s, "{then}\x11")
+  Stdin.after(2s, "{then}{quit}")
   (code, shown) = tasks.all(
     () => main(),
     () => {
@@ -153,7 +154,7 @@ test "it won't start on a holds file whose last line is unfinished" {
   expect first_screen().contains("Tesla Inc. 1,000 9 0 991")
 
   Fs.write_file("holds.csv", cut)
-  Stdin.after(1s, "\x11")
+  Stdin.after(1s, quit)
   expect main() == 1 and Fs.files["holds.csv"] == cut
   expect Log.lines.any(it => it.contains("last line is unfinished, so it may have been cut short"))
 }
@@ -165,7 +166,7 @@ test "a release that fails again behind a stuck picker says so again" {
   // The tries give up at 5 and 9 seconds.
   Stdin.after(2s, "\t\t\ry")
   Stdin.after(6s, "\t\t\ry")
-  Stdin.after(20s, "\x11")
+  Stdin.after(20s, quit)
   _ = tasks.all(
     () => main(),
     () => {
@@ -184,9 +185,9 @@ test "every notice gets its 6 seconds, whatever came before it and however long 
   Fs.write_file("holds.csv", "order,ticker,shares\nA,AAPL,5\n")
   wait = if is_stuck { 3s } else { 0s }
   last_key = 2s + gap + if is_repeat { wait } else { 0s }
-  Stdin.after(2s, if is_repeat { "\t\t\ry" } else { "\x12" })
+  Stdin.after(2s, if is_repeat { "\t\t\ry" } else { reload })
   Stdin.after(last_key, "\t\t\ry")
-  Stdin.after(last_key + 10s, "\x11")
+  Stdin.after(last_key + 10s, quit)
   _ = tasks.all(
     () => main(),
     () => {
@@ -203,10 +204,6 @@ test "every notice gets its 6 seconds, whatever came before it and however long 
   )
 }
 
-const escape = "\x1b"
-const up = "\x1b[A"
-const down = "\x1b[B"
-
 // Starts a picker on these holds, and types `first`. Then another picker keeps the holds busy for
 // `wait`, while `keys` are pressed a tenth of a second apart. Returns the screen that they lead to.
 fn after_keys(holds: Str, first: Str, keys: [Text], wait: Duration = 2s) -> Text {
@@ -215,7 +212,7 @@ fn after_keys(holds: Str, first: Str, keys: [Text], wait: Duration = 2s) -> Text
   Fs.write_file("holds.csv", holds)
   Stdin.after(100ms, first)
   for i, key in keys { Stdin.after(300ms + 100ms * i, key) }
-  Stdin.after(2500ms, "\x03")
+  Stdin.after(2500ms, interrupt)
   (_, shown, _) = tasks.all(
     () => main(),
     () => {
@@ -242,7 +239,7 @@ test "Esc starts a new search while a release waits to be saved" {
 }
 
 test "Esc and Ctrl-G undo a release that was waiting to be saved" {
-  _ = after_keys(samples.two_holds, "tsla\t\t\r", ["y", escape, "\x07"])
+  _ = after_keys(samples.two_holds, "tsla\t\t\r", ["y", escape, undo])
   expect Fs.files["holds.csv"] == "{samples.no_holds}B,TSLA,200\nA,TSLA,100\n"
 }
 
@@ -258,25 +255,13 @@ table Save | first: Str     | key: Str {
   hold     | "tsla\rC\r100" | "\r"
   fill     | "tsla\t\tf40"  | "\r"
   release  | "tsla\t\t\r"   | "y"
-  undo     | "tsla\t\t\ry"  | "\x07"
+  undo     | "tsla\t\t\ry"  | undo
 }
 
-type Printable = u8 where ' ' <= it <= '~'
-type Stroke = escape | enter | tab | up | down | backspace | undo | paste | wide | char(Printable)
-type Strokes = List<Stroke> where it.size <= 12
+type TypedAhead = Stroke
+  where it is :escape | :enter | :tab | :up | :down | :backspace | :undo | :paste | :wide | :char(_)
 
-table sent_for(stroke: Stroke) -> Text {
-  :escape     => escape
-  :enter      => "\r"
-  :tab        => "\t"
-  :up         => up
-  :down       => down
-  :backspace  => "\x7f"
-  :undo       => "\x07"
-  :paste      => "\x1b[200~cf\x1b[201~"
-  :wide       => "株"
-  :char(byte) => "{Char(byte)}"
-}
+type Strokes = List<TypedAhead> where it.size <= 12
 
 test "keys that are typed in a wait leave the same screen and the same file as they do without one" (
   save: Save,
@@ -364,9 +349,9 @@ test "with a bad approval file, a fill is refused, but a release and --fills sti
   expect printed.lines().size == 2 and printed.ends_with(",A,TSLA,100,Elm,2099-01-01T00:00:00Z\n")
 
   Stdin.after(2s, "\t\tf100\r")
-  Stdin.after(4s, "\x1b")
+  Stdin.after(4s, escape)
   Stdin.after(5s, "\t\t\ry")
-  Stdin.after(7s, "\x11")
+  Stdin.after(7s, quit)
   _ = tasks.all(
     () => main(),
     () => {

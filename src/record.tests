@@ -1,4 +1,4 @@
-import ./samples { at }
+import ./helpers/samples { at }
 
 fn part(ticker: Symbol, shares: HeldShares, expires: Moment) -> Part {
   Part { time: at("10:00:00"), order: "A", ticker, shares, lender: "North", expires }

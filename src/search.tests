@@ -1,6 +1,6 @@
 import ./approval_file
 import ./book { Hold }
-import ./samples { at, book_of, header }
+import ./helpers/samples { at, book_of, header }
 
 // Each line is a ticker and an issuer.
 fn book_with(lines: [Str]) -> Book {

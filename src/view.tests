@@ -9,7 +9,8 @@ import ./book
 import ./desk { Desk }
 import ./fill_report
 import ./hold_file
-import ./samples { at }
+import ./helpers/keys { Stroke, backspace, down, escape, reload, sent_for, undo }
+import ./helpers/samples { at }
 
 with Clock = FakeClock { ms: at("10:00:00").ms(), frozen: true },
   Fs, Disk, FileInfo, FileControl = samples.disk(),
@@ -55,9 +56,6 @@ fn Picker.pass(edit self, time: Duration) {
   _ = tasks.sleep(time)
   @session.advance(time)
 }
-
-const down = "\x1b[B"
-const escape = "\x1b"
 
 test "each security is listed in ticker order, with its usable shares" {
   var picker = Picker.start()
@@ -233,7 +231,7 @@ test "a refused hold says why, and can be corrected" {
   expect picker.press("tsla\r\r\r").contains("Type the order's ID.")
   expect picker.press("\tA\r\r").contains("Shares must be a whole number")
   expect picker.press("301\r").contains("Not enough shares: 300 usable.")
-  expect picker.press("\x7f\r").contains("Held 30 TSLA")
+  expect picker.press("{backspace}\r").contains("Held 30 TSLA")
   expect picker.press("\rA\r1\r").contains("There's already a hold of 30 TSLA for order A.")
 }
 
@@ -422,13 +420,13 @@ test "a form stays on its security when a reload removes that from the list" {
 test "Ctrl-R reloads at once, and a warning stays until a bad file is mended" {
   var picker = Picker.start()
   Fs.write_file("approvals.csv", samples.approvals.replace(",300,", ",lots,"))
-  expect picker.press("\x12").contains("Can't load the approvals")
+  expect picker.press(reload).contains("Can't load the approvals")
   picker.session.advance(1m)
   screen = picker.press("")
   expect screen.contains("line 2") and screen.contains("Tesla Inc. 300 0 0 300")
 
   Fs.write_file("approvals.csv", samples.approvals)
-  expect not picker.press("\x12").contains("Can't load")
+  expect not picker.press(reload).contains("Can't load")
 }
 
 test "approvals that are joined by stray quotes leave the last good figures, and allow no hold" {
@@ -443,9 +441,9 @@ test "approvals that are joined by stray quotes leave the last good figures, and
 
 test "Ctrl-R says that all is up to date only if it is" {
   var picker = Picker.start()
-  expect picker.press("\x12").contains("are up to date")
+  expect picker.press(reload).contains("are up to date")
   Fs.write_file(each("approvals.csv", "holds.csv"), "shopping list")
-  screen = picker.press("\x12")
+  screen = picker.press(reload)
   expect screen.contains("Figures may be out of date") and not screen.contains("are up to date")
 }
 
@@ -465,7 +463,7 @@ test "a second picker's start doesn't wipe out the holds of a file that was dele
   io.save("holds.csv", backup)
   expect not picker.idle(1s).contains("Can't load the holds")
   expect picker.press("\rB\r101\r").contains("Not enough shares: 100 usable.")
-  expect picker.press("\x7f0\r").contains("Held 100 TSLA for order B.")
+  expect picker.press("{backspace}0\r").contains("Held 100 TSLA for order B.")
 }
 
 test "a holds file that's cut short frees no shares, and isn't saved over" {
@@ -535,7 +533,7 @@ test "a partial fill stays sold through a release and a restart" {
   picker = Picker.start()
   expect picker.tesla() == "1,000 0 250 750"
   expect picker.press("\rB\r751\r").contains("Not enough shares: 750 usable.")
-  expect picker.press("\x7f0\r").contains("Held 750 TSLA")
+  expect picker.press("{backspace}0\r").contains("Held 750 TSLA")
 }
 
 test "a blank fill takes all, by expiry and lender, and each part is sold until it expires" {
@@ -670,8 +668,6 @@ test "f is offered only in the holds panel, and shows the selected order's whole
   expect picker.press(" 1,200 \r").contains("Filled 1,200 AAPL for order {id}.")
 }
 
-const undo = "\x07"
-
 // Starts a picker with 1,000 TSLA and 500 AAPL approved, these holds, and TSLA's holds in focus.
 fn Picker.with_holds(rows: Str) -> Picker {
   apple = "AAPL,Apple Inc.,North,500,2027-01-07T16:00:00Z\n"
@@ -733,7 +729,7 @@ test "an undo outlasts a search, a hold and another picker's release, and leaves
   expect picker.press("aapl\rC\r50\r").contains("Held 50 AAPL for order C.")
   expect other.press("tsla\rD\r200\r\t\t\ry").contains("Released 200 TSLA for order D.")
 
-  form = picker.press("\x12\r")
+  form = picker.press("{reload}\r")
   expect form.contains("Hold AAPL") and picker.press(undo) == form
   expect saved_holds() == ["C 50 AAPL"]
 
@@ -925,7 +921,7 @@ test "a key that comes just as the selected hold is seen to go doesn't act on th
   var picker = Picker.on_first_hold()
   Fs.write_file("holds.csv", "{samples.no_holds}B,TSLA,200\n")
   picker.pass(each(0s, 1s))
-  _ = picker.press(each("f\r", "\x12f\r", "\ry", "\x12\ry"))
+  _ = picker.press(each("f\r", "{reload}f\r", "\ry", "{reload}\ry"))
   expect saved_holds() == ["B 200 TSLA"] and recorded().is_empty()
 }
 
@@ -966,20 +962,9 @@ test "a release that may have been saved says so, and can be undone" {
   expect screen.contains("ctrl+g undo") and screen.contains("Tesla Inc. 1,000 600 0 400")
 }
 
-type Action = letter | digit | enter | tab | down | escape | yes | place | fill | undo
-
-table keys_for(action: Action) -> Str {
-  :letter => "a"
-  :digit  => "3"
-  :enter  => "\r"
-  :tab    => "\t"
-  :down   => down
-  :escape => escape
-  :yes    => "y"
-  :place  => "\ra\r300\r"
-  :fill   => "f"
-  :undo   => undo
-}
+type Action = Stroke
+  where it is :letter | :digit | :enter | :tab | :down | :escape | :yes | :whole_hold | :fill
+    | :undo
 
 test "whatever is typed, on any screen, the file has the holds and fills that are shown" (
   actions: List<Action>,
@@ -988,7 +973,7 @@ test "whatever is typed, on any screen, the file has the holds and fills that ar
 ) {
   var picker = Picker.start()
   picker.session.resize((Int(columns) % 100 + 1, Int(rows) % 30 + 1))
-  for action in actions.first_items(30) { _ = picker.press(keys_for(action)) }
+  for action in actions.first_items(30) { _ = picker.press(sent_for(action)) }
   saved = hold_file.parse(Fs.files["holds.csv"])
   expect saved.holds == picker.app.desk.book.all_holds()
   expect saved.parts == picker.app.desk.book.record.parts
@@ -1250,17 +1235,8 @@ type Happening =
   | disk(Few)         // It works, is full, or fails at the very end of a save.
   | second
 
-table HoldsKey | sent: Str {
-  down         | "\x1b[B"
-  enter        | "\r"
-  fill         | "f"
-  digit        | "3"
-  yes          | "y"
-  no           | "n"
-  escape       | "\x1b"
-  undo         | "\x07"
-  reload       | "\x12"
-}
+type HoldsKey = Stroke
+  where it is :down | :enter | :fill | :digit | :yes | :no | :escape | :undo | :reload
 
 fn Picker.is_asking(self) -> Bool { @app.filling is not none or @app.releasing is not none }
 
@@ -1292,7 +1268,7 @@ test "the focus is only ever on a hold that the trader moved it to, and else is 
     (was_asking, before) = (picker.is_asking(), picker.focused_hold())
     match happening {
       :key(:escape) if not was_asking => continue  // This would start a new search.
-      :key(key) => if was_asking or before is not none { _ = picker.press(key.sent) }
+      :key(key) => if was_asking or before is not none { _ = picker.press(sent_for(key)) }
       :holds(tickers) => {
         lines = List.filled_by(tickers.size, i => "O{i},T{tickers[i]},9\n")
         Fs.write_file("holds.csv", samples.no_holds + lines.join(""))

@@ -4,8 +4,8 @@ import io
 import system { FakeDisk }
 import tasks
 import time
-import ./approval_file
-import ./book { Book, Security }
+import ../approval_file
+import ../book { Book, Security }
 
 pub const header = "ticker,issuer,lender,shares,expires\n"
 
