@@ -4,18 +4,12 @@ import io
 import sim
 import system { FakeLog }
 import tasks
-import ./hold_file
-import ./helpers/samples { at }
+import ./helpers/files { calls_in_a_save, fail_next_save_late, open_desk, saved, take_a_turn }
+import ./helpers/samples { at, tesla }
 
 with Clock = FakeClock { ms: at("10:00:00").ms() },
-  Fs, Disk, FileInfo, FileControl = samples.disk(),
+  Fs, Disk, FileInfo, FileControl = files.disk(),
   Log = FakeLog.new()
-
-fn open_desk() -> Desk { Desk.open("approvals.csv", "holds.csv") }
-
-fn tesla(order: Str, shares: HeldShares) -> Hold { Hold { order, ticker: "TSLA", shares } }
-
-fn saved() -> hold_file.Contents { hold_file.parse(Fs.files["holds.csv"]) }
 
 // Starts a picker, which holds these shares and releases them.
 fn after_release(hold: Hold) -> App {
@@ -55,7 +49,7 @@ test "an undo goes by an approval that expires during the wait for another picke
       _ = tasks.sleep(1s)
       app.undo_release()
     },
-    () => samples.take_a_turn(3s),
+    () => take_a_turn(3s),
   )
   expect app.current_notice() == "Can't restore 100 TSLA for order A. Not enough shares: 0 usable."
 }
@@ -156,9 +150,6 @@ fn expect_truthful(told: Str, change: Change, has_changed: Bool) {
   }
 }
 
-// A save does fewer things to the disk than this, as the tests that use it check.
-const calls_in_a_save = 60
-
 test "wherever the disk fails, once or for good, the trader is told the truth about the file" {
   (change, call, is_for_good) = (each(Change.all), each(0..=calls_in_a_save), each(false, true))
   var app = ready_for(change)
@@ -196,7 +187,7 @@ test "whenever another picker saves during one that fails late, the trader is to
   var other = open_desk()
   other.place(tesla("B", 100))
   (ready, before) = (ready_for(change), rows_of_a())
-  Fs.syncs_before_failure = 1  // The new file is synced, but not its folder.
+  fail_next_save_late()
   with_pause(
     () => {
       var app = copy ready
@@ -219,7 +210,7 @@ test "whenever another picker saves during one that fails late, the trader is to
 }
 
 test "a release that wasn't saved can't be undone, whenever another picker fills its hold" {
-  io.save("approvals.csv", samples.north_thousand)
+  io.save("approvals.csv", samples.tesla_until_1600)
   var ready = App.new(open_desk(), Zone.new_utc())
   ready.desk.place(tesla("A", 600))
   ready.releasing = ready.desk.book.choose(tesla("A", 600))

@@ -1,9 +1,5 @@
+import ./helpers/files { problem }
 import ./helpers/samples { at, header }
-
-fn problem(contents: [u8]) -> Text {
-  _ = parse(contents) catch e { return "{e}" }
-  "none"
-}
 
 test "columns are found by name, as a spreadsheet writes them" {
   text = "\u{feff}Expires, Shares,Rate,Lender,Issuer,Ticker\r\n"
@@ -22,39 +18,43 @@ test "a heading is trimmed like any other cell" {
 
 test "a header alone has no approvals, but an empty file is refused" {
   expect parse(header).is_empty()
-  expect problem("") == "it has no column named ticker"
-  expect problem("ticker,issuer,lender,shares\n") == "it has no column named expires"
+  expect problem(parse, "") == "it has no column named ticker"
+  expect problem(parse, "ticker,issuer,lender,shares\n") == "it has no column named expires"
 }
 
 test "a bad count is refused by its line" {
   shares = each("-1", "1.5", "many", "9223372036854775808")
   expect problem(
-    "{header}A,Acme,Elm,1,2027-01-07T16:00:00Z\nA,Acme,Elm,{shares},2027-01-07T16:00:00Z"
+    parse,
+    "{header}A,Acme,Elm,1,2027-01-07T16:00:00Z\nA,Acme,Elm,{shares},2027-01-07T16:00:00Z",
   ) == "line 3: shares must be a whole number, 0 or more"
 }
 
 test "an expiry needs a time and an offset" {
   expires = each("2027-01-07", "2027-01-07T16:00:00", "2027-02-30T16:00:00Z")
-  expect problem("{header}A,Acme,Elm,1,{expires}").starts_with("line 2: expires must look like")
+  expect problem(parse, "{header}A,Acme,Elm,1,{expires}")
+    .starts_with("line 2: expires must look like")
 }
 
 test "blank cells, short rows and other encodings are refused" {
-  expect problem("{header} ,Acme,Elm,1,2027-01-07T16:00:00Z") == "line 2: ticker is blank"
-  expect problem("{header}A,Acme,Elm").contains("line 2")
-  expect problem([0xff, 0xfe]) == "it isn't UTF-8 text"
+  expect problem(parse, "{header} ,Acme,Elm,1,2027-01-07T16:00:00Z") == "line 2: ticker is blank"
+  expect problem(parse, "{header}A,Acme,Elm").contains("line 2")
+  expect problem(parse, [0xff, 0xfe]) == "it isn't UTF-8 text"
 }
 
 test "a blank cell in any column is refused" {
   blank = each(0..5)
   var cells: List<Text> = ["A", "Acme", "Elm", "1", "2027-01-07T16:00:00Z"]
   cells[blank] = " "
-  expect problem(header + cells.join(",")) == "line 2: {columns[blank]} is blank"
+  expect problem(parse, header + cells.join(",")) == "line 2: {columns[blank]} is blank"
 }
 
 test "an unquoted comma in a count, or a second shares column, isn't read as another number" {
-  expect problem("ticker,issuer,lender,expires,shares\nA,Acme,Elm,2027-01-07T16:00:00Z,1,900")
-    .contains("line 2")
-  expect problem("ticker,issuer,lender,shares,expires,Shares\n")
+  expect problem(
+    parse,
+    "ticker,issuer,lender,expires,shares\nA,Acme,Elm,2027-01-07T16:00:00Z,1,900",
+  ).contains("line 2")
+  expect problem(parse, "ticker,issuer,lender,shares,expires,Shares\n")
     == "it has more than one column named shares"
 }
 
@@ -62,7 +62,8 @@ test "unused columns may share a name, and have line breaks" {
   row = "TSLA,\"Tesla, Inc.\",North,1000,2099-01-01T00:00:00Z,5,\"first line\nsecond line\"\n"
   listings = parse("{header.trim()},{each("note", "Note")},note\n{row}")
   expect listings.map(it => "{it.approval.shares} {it.security.ticker}") == ["1000 TSLA"]
-  expect problem("{header.trim()},Shares,note\n{row}") == "it has more than one column named shares"
+  expect problem(parse, "{header.trim()},Shares,note\n{row}")
+    == "it has more than one column named shares"
 }
 
 table Heading | text: Str      | repeats: Str? {
@@ -96,7 +97,7 @@ test "more columns change nothing, wherever they are, unless one repeats a colum
   if repeated.is_empty() {
     expect parse(text) == plain
   } else {
-    expect repeated.any(it => problem(text) == "it has more than one column named {it}")
+    expect repeated.any(it => problem(parse, text) == "it has more than one column named {it}")
   }
 }
 
@@ -127,13 +128,13 @@ test "a line break in a ticker, an issuer or a lender is refused by its column a
   var cells: List<Text> = ["A", "Acme", "Elm", "1", "2027-01-07T16:00:00Z"]
   good = cells.join(",")
   cells[column] = "\"{each("A{line_break}B", "{line_break}A", "A{line_break}")}\""
-  expect problem("{header.trim()},note\n{good},\"two\nlines\"\n{cells.join(",")},\n")
+  expect problem(parse, "{header.trim()},note\n{good},\"two\nlines\"\n{cells.join(",")},\n")
     == "line 4: {columns[column]} has a line break"
 }
 
 test "a line break is named though its quotes also leave the row short" {
   joined = samples.stray_quotes.replace("Baz\",North", "Baz,North\"")
-  expect problem(joined) == "line 2: issuer has a line break"
+  expect problem(parse, joined) == "line 2: issuer has a line break"
 }
 
-test "no row makes the reader panic" (row: Text) { _ = problem(header + row) }
+test "no row makes the reader panic" (row: Text) { _ = problem(parse, header + row) }

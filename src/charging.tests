@@ -1,7 +1,7 @@
 import ./book { Shares }
 import ./helpers/samples { at }
 
-fn tesla(shares: HeldShares) -> Fill {
+fn tesla_fill(shares: HeldShares) -> Fill {
   Fill { time: at("10:00:00"), order: "A", ticker: "TSLA", shares }
 }
 
@@ -21,7 +21,8 @@ test "the earliest expiry is charged first, and then lenders by character code" 
     approval("Zinc", 1, "15:59:59.999999"),
     approval("Elm", 1, "16:00:00"),
   ]
-  expect summary(charge(tesla(5), approvals, [])) == "1 Zinc, 1 Elm, 1 North, 1 elm, 1 Émeraude"
+  expect summary(charge(tesla_fill(5), approvals, []))
+    == "1 Zinc, 1 Elm, 1 North, 1 elm, 1 Émeraude"
 }
 
 test "an approval that has just expired, or has no room, gets no part" {
@@ -31,16 +32,16 @@ test "an approval that has just expired, or has no room, gets no part" {
     approval("Cedar", 50, "12:00:00"),
     approval("North", 100, "16:00:00"),
   ]
-  earlier = [tesla(80).part(80, "Cedar", at("12:00:00"))]
-  expect charge(tesla(150), approvals, earlier) == [
-    tesla(150).part(100, "North", at("16:00:00")),
-    tesla(150).part(50, none, at("10:00:00") + 24h),
+  earlier = [tesla_fill(80).part(80, "Cedar", at("12:00:00"))]
+  expect charge(tesla_fill(150), approvals, earlier) == [
+    tesla_fill(150).part(100, "North", at("16:00:00")),
+    tesla_fill(150).part(50, none, at("10:00:00") + 24h),
   ]
 }
 
 test "the largest rows of one lender make one part" {
   largest = approval("Elm", Int.max_value(), "16:00:00")
-  expect summary(charge(tesla(Int.max_value()), [largest, largest], []))
+  expect summary(charge(tesla_fill(Int.max_value()), [largest, largest], []))
     == "9223372036854775807 Elm"
 }
 
@@ -50,16 +51,17 @@ type Count = Int where 1 <= it <= 6
 data Row { lender: Few, shares: Count, hour: Few }
 data Earlier { row: Row, is_tesla: Bool, has_lender: Bool }
 
-// The ticket's rule, one share at a time.
+// Charges one share at a time, each to the unexpired approval with room that expires first, and
+// then has the first lender. A share that none has room for is uncovered for 24 hours.
 fn charge_slowly(shares: Int, rows: [Row], earlier: [Earlier]) -> List<Part> {
   var charged = earlier.filter(it => it.is_tesla and it.has_lender).map(it => it.row)
   var parts = List<Part>()
   for _ in 0..shares {
     with_room = rows.filter(row => row.hour > 0 and total(rows, row) > total(charged, row))
-    var next = tesla(1).part(1, none, at("10:00:00") + 24h)
+    var next = tesla_fill(1).part(1, none, at("10:00:00") + 24h)
     if with_room.min_by(it => (it.hour, it.lender)) is some(row) {
       charged.push(Row { ..row, shares: 1 })
-      next = tesla(1).part(1, "L{row.lender}", at("1{row.hour}:00:00"))
+      next = tesla_fill(1).part(1, "L{row.lender}", at("1{row.hour}:00:00"))
     }
 
     if parts.last() is some(last) and (last.lender, last.expires) == (next.lender, next.expires) {
@@ -92,5 +94,5 @@ test "a fill is charged as if one share at a time" (
   })
 
   shares = size * size
-  expect charge(tesla(shares), approvals, parts) == charge_slowly(shares, rows, earlier)
+  expect charge(tesla_fill(shares), approvals, parts) == charge_slowly(shares, rows, earlier)
 }

@@ -1,18 +1,17 @@
 import clock { FakeClock }
 import sim
-import system { FakeDisk, FakeLog }
+import system { FakeLog }
 import tasks
-import ./helpers/samples { at, header, id_of, take_a_turn }
+import ./helpers/files {
+  fail_next_save_late, open_desk, saved, saved_holds, saved_parts, take_a_turn,
+}
+import ./helpers/samples { at, header, id_of, tesla }
 
 with Clock = FakeClock { ms: at("10:00:00").ms() },
-  Fs, Disk, FileInfo, FileControl = samples.disk(),
+  Fs, Disk, FileInfo, FileControl = files.disk(),
   Log = FakeLog.new()
 
-fn open_desk() -> Desk { Desk.open("approvals.csv", "holds.csv") }
-
 fn Desk.usable(self, ticker: Str) -> i128 { @book.usable(id_of(@book, ticker), Clock.now()) }
-
-fn tesla(order: Str, shares: book.HeldShares) -> Hold { Hold { order, ticker: "TSLA", shares } }
 
 fn unfilled(order: Str, shares: book.HeldShares) -> Chosen {
   Chosen { hold: tesla(order, shares), part_count: 0 }
@@ -201,9 +200,9 @@ test "whatever fails, traders never hold too much, and no granted hold is lost" 
   answers = simulate(() => tasks.map(orders, order => is_granted(tesla(order, 100))))
   Disk.restart(Sim.below(9))
 
-  saved = hold_file.parse(Fs.files["holds.csv"]).holds
-  expect saved.sum(it => it.shares) <= 300
-  for i, order in orders { expect not answers[i] or saved.has(tesla(order, 100)) }
+  kept = saved().holds
+  expect kept.sum(it => it.shares) <= 300
+  for i, order in orders { expect not answers[i] or kept.has(tesla(order, 100)) }
 }
 
 fn is_released(hold: Hold) -> Bool {
@@ -222,12 +221,12 @@ test "whatever fails, a hold is released once, and its shares go to one trader a
 
   Disk.restart(Sim.below(9))
 
-  saved = hold_file.parse(Fs.files["holds.csv"]).holds
-  expect saved.has(tesla("B", 200)) and saved.sum(it => it.shares) <= 300
+  kept = saved().holds
+  expect kept.has(tesla("B", 200)) and kept.sum(it => it.shares) <= 300
   expect not (done[0] and done[2])
-  expect not (done[0] or done[2]) or not saved.has(tesla("A", 100))
-  expect not done[1] or saved.has(tesla("C", 100))
-  expect not done[3] or saved.has(tesla("D", 100))
+  expect not (done[0] or done[2]) or not kept.has(tesla("A", 100))
+  expect not done[1] or kept.has(tesla("C", 100))
+  expect not done[3] or kept.has(tesla("D", 100))
 }
 
 // Starts with a new holds file, and holds 100 shares in it.
@@ -249,9 +248,9 @@ test "whatever fails, a new holds file is whole, and never replaces another pick
   answers = simulate(() => tasks.map(orders, order => creates_and_holds(order)))
   Disk.restart(Sim.below(9))
 
-  saved = if io.exists("holds.csv") { hold_file.parse(Fs.files["holds.csv"]).holds } else { [] }
-  expect saved.size <= 1
-  for i, order in orders { expect not answers[i] or saved == [tesla(order, 100)] }
+  kept = if io.exists("holds.csv") { saved().holds } else { [] }
+  expect kept.size <= 1
+  for i, order in orders { expect not answers[i] or kept == [tesla(order, 100)] }
 }
 
 test "a picker that asks for a new holds file is told that it exists, even if it's busy" {
@@ -276,7 +275,7 @@ test "a running picker follows a holds file that's made anew" {
 
 test "a save that fails once the file is replaced is reported, and a reload shows its hold" {
   var desk = open_desk()
-  Fs.syncs_before_failure = 1  // The new file is synced, but not its folder.
+  fail_next_save_late()
   expect desk.place(tesla("A", 100)) fails FileProblem { .. }
   desk.refresh()
   expect desk.book.all_holds() == [tesla("A", 100)] and desk.usable("TSLA") == 200
@@ -335,15 +334,6 @@ test "nothing is granted if the approval file goes bad during the wait for anoth
   ) fails FileProblem { .. }
 }
 
-// Returns what's saved: each hold's shares, and each part's shares and lender.
-fn saved_shares() -> (List<Int>, List<Text>) {
-  saved = hold_file.parse(Fs.files["holds.csv"])
-  (
-    saved.holds.map(it => Int(it.shares)),
-    saved.parts.map(it => "{it.shares} {it.lender else "uncovered"}"),
-  )
-}
-
 fn desk_holding(shares: book.HeldShares) -> Desk {
   var desk = open_desk()
   desk.place(tesla("A", shares))
@@ -356,7 +346,8 @@ test "another picker's fills use up an approval's room, with no need to reload" 
   expect second.fill(unfilled("B", 100), 100) == 0
   Fs.write_file("approvals.csv", samples.approvals.replace(",300,", ",250,"))
   expect first.fill(unfilled("A", 200), 200) == 50
-  expect saved_shares() == ([], ["100 Northbank", "150 Northbank", "50 uncovered"])
+  expect saved_holds().is_empty()
+    and saved_parts() == ["100 Northbank", "150 Northbank", "50 uncovered"]
 }
 
 test "an approval's room lasts through a restart, though its expiry has a fraction of a second" {
@@ -377,7 +368,7 @@ test "an equal hold that's placed after a fill isn't taken for the one that was 
   second.place(tesla("A", 100))
   expect first.fill(chosen, 100) fails Refusal.changed(_)
   expect first.release(chosen) fails Refusal.changed(_)
-  expect saved_shares() == ([100], ["100 Northbank"])
+  expect saved_holds() == ["A 100 TSLA"] and saved_parts() == ["100 Northbank"]
 }
 
 type Trouble = bad_approvals | no_approvals | cut_holds | no_holds | full_disk
@@ -405,15 +396,15 @@ test "a fill waits 3 seconds for another picker, and no longer" {
   }) fails FileProblem { .. }
 
   behind_another_picker(2900ms, () => { _ = desk.fill(unfilled("A", 100), 2) })
-  expect saved_shares() == ([98], ["2 Northbank"])
+  expect saved_holds() == ["A 98 TSLA"] and saved_parts() == ["2 Northbank"]
 }
 
 test "a fill isn't charged to an approval that expires during the wait for another picker" {
-  io.save("approvals.csv", samples.north_thousand)
+  io.save("approvals.csv", samples.tesla_until_1600)
   var desk = desk_holding(600)
   Clock.ms = at("15:59:58").ms()  // The fill is entered a second from now.
   behind_another_picker(2s, () => { _ = desk.fill(unfilled("A", 600), 600) })
-  expect saved_shares() == ([], ["600 uncovered"])
+  expect saved_holds().is_empty() and saved_parts() == ["600 uncovered"]
   expect desk.book.record.parts[0].time.round_down(1s) == at("16:00:01")
 }
 
@@ -426,15 +417,15 @@ test "a fill goes by an approval that's cut during the wait for another picker" 
       approve_tesla("10")
     },
   )
-  expect saved_shares() == ([], ["10 Elm", "90 uncovered"])
+  expect saved_holds().is_empty() and saved_parts() == ["10 Elm", "90 uncovered"]
 }
 
 test "a fill that's saved but reported as failed isn't recorded again by a second try" {
   var desk = desk_holding(100)
-  Fs.syncs_before_failure = 1  // The new file is synced, but not its folder.
+  fail_next_save_late()
   expect desk.fill(unfilled("A", 100), 40) fails FileProblem { .. }
   expect desk.fill(unfilled("A", 100), 40) fails Refusal.changed(tesla("A", 60))
-  expect saved_shares() == ([60], ["40 Northbank"])
+  expect saved_holds() == ["A 60 TSLA"] and saved_parts() == ["40 Northbank"]
 }
 
 fn is_filled(chosen: Chosen, shares: book.HeldShares) -> Bool {
@@ -446,7 +437,7 @@ fn is_filled(chosen: Chosen, shares: book.HeldShares) -> Bool {
 test "of three traders who fill one hold at once, exactly one does" {
   _ = desk_holding(100)
   expect tasks.map([1, 2, 3], _ => is_filled(unfilled("A", 100), 30)).count(it => it) == 1
-  expect saved_shares() == ([70], ["30 Northbank"])
+  expect saved_holds() == ["A 70 TSLA"] and saved_parts() == ["30 Northbank"]
 }
 
 test "whatever fails, each share is either held or recorded, once, and no fill is lost" {
@@ -460,20 +451,21 @@ test "whatever fails, each share is either held or recorded, once, and no fill i
 
   Disk.restart(Sim.below(9))
 
-  saved = hold_file.parse(Fs.files["holds.csv"])
+  kept = saved()
   for (order, size, was_told) in [("A", 30, done[0] or done[3]), ("B", 100, done[1])] {
-    filled = saved.parts.filter(it => it.order == order).sum(it => it.shares)
-    expect filled + saved.holds.filter(it => it.order == order).sum(it => it.shares) == 100
+    filled = kept.parts.filter(it => it.order == order).sum(it => it.shares)
+    expect filled + kept.holds.filter(it => it.order == order).sum(it => it.shares) == 100
     expect filled == size or (filled == 0 and not was_told)
   }
 
   expect not (done[0] and done[3])
-  expect not done[2] or saved.holds.has(tesla("C", 100))
+  expect not done[2] or kept.holds.has(tesla("C", 100))
 }
 
 test "a fill that's tried again after each crash is recorded once" {
   _ = desk_holding(100)
   simulate(() => sim.with_crashes(() => { _ = is_filled(unfilled("A", 100), 30) }))
   Disk.restart(Sim.below(9))
-  expect saved_shares() == ([70], ["30 Northbank"]) or saved_shares() == ([100], [])
+  expect (saved_holds() == ["A 70 TSLA"] and saved_parts() == ["30 Northbank"])
+    or (saved_holds() == ["A 100 TSLA"] and saved_parts().is_empty())
 }

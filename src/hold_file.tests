@@ -1,10 +1,6 @@
 import ./book
+import ./helpers/files { problem }
 import ./helpers/samples { at }
-
-fn problem(contents: [u8]) -> Text {
-  _ = parse(contents) catch e { return "{e}" }
-  "none"
-}
 
 test "the file is plain CSV" {
   expect encode([], []) == "order,ticker,shares\n"
@@ -81,31 +77,33 @@ test "a file with fills is refused too, if it's cut within a line" {
   whole = (heading + rows.join("")).into_bytes()
   row_ends = List.filled_by(rows.size + 1, count => heading.size + rows[..count].sum(it => it.size))
   for size in 0..=whole.size {
-    expect (problem(whole[..size]) == "none") == row_ends.has(size)
+    expect (problem(parse, whole[..size]) == "none") == row_ends.has(size)
   }
 }
 
 test "a damaged fill is refused, and isn't taken for a hold" {
   noon = "2027-01-07T12:00:00Z"
-  expect problem("{heading}A,F,1,{each(",Elm,", ",,{noon}", "x,Elm,{noon}")}\n")
+  expect problem(parse, "{heading}A,F,1,{each(",Elm,", ",,{noon}", "x,Elm,{noon}")}\n")
     == "line 2: time is invalid"
-  expect problem("{heading}A,F,1,{noon},Elm,{each("", "x")}\n") == "line 2: expires is invalid"
-  expect problem("{heading}A,F,{each("0,{noon},Elm,{noon}", "1")}\n").contains("line 2")
+  expect problem(parse, "{heading}A,F,1,{noon},Elm,{each("", "x")}\n")
+    == "line 2: expires is invalid"
+  expect problem(parse, "{heading}A,F,{each("0,{noon},Elm,{noon}", "1")}\n").contains("line 2")
 }
 
 test "a cut says so, even at the very start, within a character or between CR and LF" {
   whole = "order,ticker,shares\r\nÖ,F,900\r\n".bytes
   size = each(0..whole.size)
   if size != "order,ticker,shares\r\n".size {
-    expect problem(whole[..size]) == "its last line is unfinished, so it may have been cut short"
+    expect problem(parse, whole[..size])
+      == "its last line is unfinished, so it may have been cut short"
   }
 }
 
 test "a damaged file is refused, and isn't taken for one with fewer holds" {
-  expect problem(each("\n", "order,ticker,shares,note\n"))
+  expect problem(parse, each("\n", "order,ticker,shares,note\n"))
     == "its first line must be order,ticker,shares or order,ticker,shares,time,lender,expires"
-  expect problem("order,ticker,shares\nA,F,1\nA,GM,2\n") == "line 3: order A is there twice"
-  expect problem("order,ticker,shares\nA,F{each("", ",0", ",x")}\n").contains("line 2")
+  expect problem(parse, "order,ticker,shares\nA,F,1\nA,GM,2\n") == "line 3: order A is there twice"
+  expect problem(parse, "order,ticker,shares\nA,F{each("", ",0", ",x")}\n").contains("line 2")
 }
 
 test "orders and tickers are trimmed, and can't be blank" {
@@ -113,9 +111,9 @@ test "orders and tickers are trimmed, and can't be blank" {
   first_line = "order,ticker,shares\n"
   expect parse("{first_line}{space}A 1{space},{space}BRK B{space},5\n").holds
     == [Hold { order: "A 1", ticker: "BRK B", shares: 5 }]
-  expect problem("{first_line}A,F,1\nA{space},GM,2\n") == "line 3: order A is there twice"
-  expect problem("{first_line}{space},F,1\n") == "line 2: order is blank"
-  expect problem("{first_line}A,{space},1\n") == "line 2: ticker is blank"
+  expect problem(parse, "{first_line}A,F,1\nA{space},GM,2\n") == "line 3: order A is there twice"
+  expect problem(parse, "{first_line}{space},F,1\n") == "line 2: order is blank"
+  expect problem(parse, "{first_line}A,{space},1\n") == "line 2: ticker is blank"
 }
 
 test "a ticker or a lender that was saved with a line break still reads" {
@@ -125,6 +123,6 @@ test "a ticker or a lender that was saved with a line break still reads" {
 }
 
 test "no row makes the reader panic" (row: Text) {
-  _ = problem("order,ticker,shares\n{row},1\n")
-  _ = problem("{heading}A,F,1,{row},Elm,{row}\n")
+  _ = problem(parse, "order,ticker,shares\n{row},1\n")
+  _ = problem(parse, "{heading}A,F,1,{row},Elm,{row}\n")
 }

@@ -6,11 +6,12 @@ import system { FakeEnv, FakeLog, FakeStdin, FakeStdout }
 import tasks
 import unix { FakeTerminal }
 import extra/tui
+import ./helpers/files { take_a_turn }
 import ./helpers/keys { Stroke, down, escape, interrupt, quit, reload, sent_for, undo, up }
-import ./helpers/samples { take_a_turn }
+import ./helpers/samples
 
 with Env = FakeEnv { vars: Map(), arguments: ["approvals.csv", "holds.csv"] },
-  Fs, Disk, FileInfo, FileControl = samples.disk(),
+  Fs, Disk, FileInfo, FileControl = files.disk(),
   Log = FakeLog.new(),
   Signals = FakeSignals.new(),
   Stdin = FakeStdin { input: [], stays_open: true },
@@ -117,7 +118,7 @@ fn first_screen(then: Str = "") -> Text {
 
 test "the first start needs --new-holds, and the next has its holds" {
   run_as_written()
-  Fs.write_file("approvals.csv", samples.thousand_tesla)
+  Fs.write_file("approvals.csv", samples.tesla_until_2099)
   io.remove("holds.csv")
   expect main() == 1 and not io.exists("holds.csv")
   expect Log.lines.any(line => line.contains("holds.csv") and line.contains("--new-holds"))
@@ -140,7 +141,7 @@ test "--new-holds refuses a file that exists, even empty or damaged, and leaves 
 test "--new-holds creates nothing if the approval file is bad or missing" {
   run_as_written()
   io.remove("holds.csv")
-  Fs.write_file("approvals.csv", "{samples.thousand_tesla}F,Ford,Elm,lots,2099-01-01T00:00:00Z\n")
+  Fs.write_file("approvals.csv", "{samples.tesla_until_2099}F,Ford,Elm,lots,2099-01-01T00:00:00Z\n")
   if each(true, false) { io.remove("approvals.csv") }
   Env.arguments = ["--new-holds", "approvals.csv", "holds.csv"]
   expect main() == 1 and not io.exists("holds.csv")
@@ -148,7 +149,7 @@ test "--new-holds creates nothing if the approval file is bad or missing" {
 
 test "it won't start on a holds file whose last line is unfinished" {
   run_as_written()
-  Fs.write_file("approvals.csv", samples.thousand_tesla)
+  Fs.write_file("approvals.csv", samples.tesla_until_2099)
   cut = "{samples.no_holds}A,TSLA,9"
   Fs.write_file("holds.csv", "{cut}{each("\n", "\r\n")}")
   expect first_screen().contains("Tesla Inc. 1,000 9 0 991")
@@ -208,7 +209,7 @@ test "every notice gets its 6 seconds, whatever came before it and however long 
 // `wait`, while `keys` are pressed a tenth of a second apart. Returns the screen that they lead to.
 fn after_keys(holds: Str, first: Str, keys: [Text], wait: Duration = 2s) -> Text {
   run_as_written()
-  Fs.write_file("approvals.csv", samples.three_thousands)
+  Fs.write_file("approvals.csv", samples.tesla_ford_and_cf)
   Fs.write_file("holds.csv", holds)
   Stdin.after(100ms, first)
   for i, key in keys { Stdin.after(300ms + 100ms * i, key) }
@@ -343,7 +344,7 @@ test "--fills is refused with --new-holds, whether or not the holds file exists"
 
 test "with a bad approval file, a fill is refused, but a release and --fills still work" {
   run_as_written()
-  Fs.write_file("approvals.csv", samples.thousand_tesla)
+  Fs.write_file("approvals.csv", samples.tesla_until_2099)
   _ = first_screen(then: "\rA\r600\r\t\tf100\r")
   (_, printed) = run_fills()
   expect printed.lines().size == 2 and printed.ends_with(",A,TSLA,100,Elm,2099-01-01T00:00:00Z\n")
@@ -358,7 +359,7 @@ test "with a bad approval file, a fill is refused, but a release and --fills sti
       _ = tasks.sleep(1s)
       Fs.write_file(
         "approvals.csv",
-        "{samples.thousand_tesla}F,Ford,Elm,lots,2099-01-01T00:00:00Z\n",
+        "{samples.tesla_until_2099}F,Ford,Elm,lots,2099-01-01T00:00:00Z\n",
       )
       _ = tasks.sleep(2s)
       expect screen().contains("Record a fill")
@@ -372,7 +373,7 @@ test "with a bad approval file, a fill is refused, but a release and --fills sti
 
 test "a holds file from before fills opens, takes one, and is refused if it then loses a byte" {
   run_as_written()
-  Fs.write_file("approvals.csv", samples.thousand_tesla)
+  Fs.write_file("approvals.csv", samples.tesla_until_2099)
   Fs.write_file("holds.csv", "order,ticker,shares\nA,TSLA,900\n")
   expect run_fills() == (0, fills_heading)
   expect first_screen(then: "\t\tf1\r").contains("Tesla Inc. 1,000 900 0 100")

@@ -6,23 +6,22 @@ import tasks
 import zone { Zone }
 import extra/tui { Frame }
 import ./book
-import ./desk { Desk }
+import ./desk
 import ./fill_report
-import ./hold_file
+import ./helpers/files {
+  calls_in_a_save, fail_next_save_late, mend_syncs, open_desk, saved, saved_holds,
+}
 import ./helpers/keys { Stroke, backspace, down, escape, reload, sent_for, undo }
 import ./helpers/samples { at }
 
 with Clock = FakeClock { ms: at("10:00:00").ms(), frozen: true },
-  Fs, Disk, FileInfo, FileControl = samples.disk(),
+  Fs, Disk, FileInfo, FileControl = files.disk(),
   Log = FakeLog.new()
 
 type Picker { app: App, session: ui.Session }
 
 fn Picker.start() -> Picker {
-  Picker {
-    app: App.new(Desk.open("approvals.csv", "holds.csv"), Zone.new_utc()),
-    session: ui.Session.new((80, 24)),
-  }
+  Picker { app: App.new(open_desk(), Zone.new_utc()), session: ui.Session.new((80, 24)) }
 }
 
 fn Picker.draw(edit self) -> Frame {
@@ -111,7 +110,7 @@ test "each hold is shown with its own shares, and so is a shortfall of one share
 
 test "long order IDs keep their start and their end, and the question shows one whole" {
   rows = ["EQ-20270107-DESK4-000123", "EQ-20270107-DESK4-000124", "A1"].map(it => "{it},TSLA,100\n")
-  Fs.write_file("approvals.csv", samples.thousand_tesla)
+  Fs.write_file("approvals.csv", samples.tesla_until_2099)
   Fs.write_file("holds.csv", samples.no_holds + rows.join(""))
   var picker = Picker.start()
   screen = picker.press("")
@@ -389,7 +388,7 @@ test "a changed file is loaded by itself, and the selection stays on its securit
 }
 
 test "another picker's holds and releases show within a second" {
-  var picker = Picker.start(), other = Desk.open("approvals.csv", "holds.csv")
+  var picker = Picker.start(), other = open_desk()
   hold = book.Hold { order: "A", ticker: "TSLA", shares: 120 }
   other.place(hold)
   expect picker.idle(1s).contains("Tesla Inc. 300 120 0 180")
@@ -430,7 +429,7 @@ test "Ctrl-R reloads at once, and a warning stays until a bad file is mended" {
 }
 
 test "approvals that are joined by stray quotes leave the last good figures, and allow no hold" {
-  Fs.write_file("approvals.csv", samples.three_thousands)
+  Fs.write_file("approvals.csv", samples.tesla_ford_and_cf)
   var picker = Picker.start()
   Fs.write_file("approvals.csv", samples.stray_quotes)
   screen = picker.idle(1s).replace("\n", " ")
@@ -448,7 +447,7 @@ test "Ctrl-R says that all is up to date only if it is" {
 }
 
 test "a second picker's start doesn't wipe out the holds of a file that was deleted" {
-  Fs.write_file("approvals.csv", samples.thousand_tesla)
+  Fs.write_file("approvals.csv", samples.tesla_until_2099)
   var picker = Picker.start()
   _ = picker.press("\rA\r900\r")
   backup = io.read("holds.csv")
@@ -467,7 +466,7 @@ test "a second picker's start doesn't wipe out the holds of a file that was dele
 }
 
 test "a holds file that's cut short frees no shares, and isn't saved over" {
-  Fs.write_file("approvals.csv", samples.thousand_tesla)
+  Fs.write_file("approvals.csv", samples.tesla_until_2099)
   var picker = Picker.start()
   _ = picker.press("\rA\r900\r")
   cut = "{samples.no_holds}A,TSLA,9"
@@ -504,7 +503,7 @@ fn Picker.tesla(edit self) -> Text {
 
 // Returns the rows that --fills prints.
 fn recorded() -> List<Text> {
-  fill_report.text(hold_file.parse(Fs.files["holds.csv"]).parts).lines()[1..].map(it => "{it}")
+  fill_report.text(saved().parts).lines()[1..].map(it => "{it}")
 }
 
 test "a partial fill stays sold through a release and a restart" {
@@ -671,7 +670,7 @@ test "f is offered only in the holds panel, and shows the selected order's whole
 // Starts a picker with 1,000 TSLA and 500 AAPL approved, these holds, and TSLA's holds in focus.
 fn Picker.with_holds(rows: Str) -> Picker {
   apple = "AAPL,Apple Inc.,North,500,2027-01-07T16:00:00Z\n"
-  Fs.write_file("approvals.csv", samples.north_thousand + apple)
+  Fs.write_file("approvals.csv", samples.tesla_until_1600 + apple)
   Fs.write_file("holds.csv", samples.no_holds + rows)
   var picker = Picker.start()
   expect picker.press("{down}\t\t").contains("TSLA approvals")
@@ -683,10 +682,6 @@ fn Picker.after_release() -> Picker {
   var picker = Picker.with_holds("A,TSLA,100\n")
   expect picker.press("\ry").contains("Released 100 TSLA for order A.")
   picker
-}
-
-fn saved_holds() -> List<Text> {
-  hold_file.parse(Fs.files["holds.csv"]).holds.map(it => "{it.order} {it.shares} {it.ticker}")
 }
 
 test "Ctrl-G puts back the last release once, and is in the key help only until then" {
@@ -842,9 +837,9 @@ test "Ctrl-G does nothing in the fill form or the release question" {
 
 test "an undo that's saved but reported as failed doesn't put the hold back a second time" {
   var picker = Picker.after_release()
-  Fs.syncs_before_failure = 1  // The new file is synced, but not its folder.
+  fail_next_save_late()
   screen = picker.press(undo)
-  Fs.syncs_before_failure = none
+  mend_syncs()
   expect screen.contains("Tesla Inc. 1,000 100 0 900")
 
   var other = Picker.start()
@@ -860,9 +855,6 @@ test "an undo that the disk has no room for can be tried again" {
   Fs.free_bytes = 1000
   expect picker.press(undo).contains("Restored 100 TSLA for order A.")
 }
-
-// A save makes fewer calls than this, as the tests that use it check.
-const calls_in_a_save = 60
 
 test "whichever call to the disk fails, an undo is used up exactly if the hold is back" {
   var picker = Picker.after_release()
@@ -889,7 +881,7 @@ test "whichever call to the disk fails, a release is the one to undo exactly if 
 // Starts a picker on TSLA, F and CF, with these holds. It has searched for tsla, and the focus is
 // on the first hold.
 fn Picker.on_first_hold(holds: Str = samples.two_holds) -> Picker {
-  Fs.write_file("approvals.csv", samples.three_thousands)
+  Fs.write_file("approvals.csv", samples.tesla_ford_and_cf)
   Fs.write_file("holds.csv", holds)
   var picker = Picker.start()
   expect picker.press("tsla\t\t").contains("f fill")
@@ -935,7 +927,7 @@ test "the focus stays on its hold when another picker releases a different one" 
 // Presses the keys, of which the last makes a save that fails at its very end. Returns the screen's
 // words on one line.
 fn Picker.press_failing_late(edit self, keys: Str) -> Text {
-  Fs.syncs_before_failure = 1  // The new file is synced, but not its folder.
+  fail_next_save_late()
   @press(keys).replace("\n", " ")
 }
 
@@ -974,9 +966,8 @@ test "whatever is typed, on any screen, the file has the holds and fills that ar
   var picker = Picker.start()
   picker.session.resize((Int(columns) % 100 + 1, Int(rows) % 30 + 1))
   for action in actions.first_items(30) { _ = picker.press(sent_for(action)) }
-  saved = hold_file.parse(Fs.files["holds.csv"])
-  expect saved.holds == picker.app.desk.book.all_holds()
-  expect saved.parts == picker.app.desk.book.record.parts
+  expect saved().holds == picker.app.desk.book.all_holds()
+  expect saved().parts == picker.app.desk.book.record.parts
 }
 
 // There are few tickers, orders and times, so that random steps often meet.
@@ -1112,8 +1103,8 @@ fn figures(screen: Str) -> List<Text> {
 }
 
 // Returns the order and ticker of each share on record, whether it has a lender, and its expiry.
-fn saved_shares() -> List<(Text, Bool, Moment)> {
-  hold_file.parse(Fs.files["holds.csv"]).parts.flat_map(
+fn each_share_on_record() -> List<(Text, Bool, Moment)> {
+  saved().parts.flat_map(
     it => List.filled(it.shares, ("{it.order} {it.ticker}", it.lender is not none, it.expires))
   )
 }
@@ -1126,7 +1117,7 @@ test "through a day shared with another picker, the screen and the file agree wi
   write_approvals(first)
   var day = Day { rows: first }
   var picker = Picker.start()
-  var other = Desk.open("approvals.csv", "holds.csv")
+  var other = open_desk()
 
   // Some days begin with holds, so that there's often one to fill.
   for event in opening.first_items(3).map(it => Event.place_elsewhere(it)) + events {
@@ -1181,9 +1172,9 @@ test "through a day shared with another picker, the screen and the file agree wi
     screen = picker.press("")
     expect figures(screen) == day.figures()
     expect screen.contains("ctrl+g undo") == (day.released_here is not none)
-    expect hold_file.parse(Fs.files["holds.csv"]).holds.sorted_by(it => it.order[..])
+    expect saved().holds.sorted_by(it => it.order[..])
       == day.orders.sorted_by(it => it.id).map(it => it.hold())
-    expect saved_shares()
+    expect each_share_on_record()
       == day.sold.map(it => ("O{it.order} T{it.ticker}", it.is_covered, it.until))
   }
 }
@@ -1279,7 +1270,7 @@ test "the focus is only ever on a hold that the trader moved it to, and else is 
       }
       :disk(kind) => {
         Fs.free_bytes = if kind == 1 { 0 } else { 1_000_000 }
-        Fs.syncs_before_failure = if kind == 2 { 1 } else { none }
+        if kind == 2 { fail_next_save_late() } else { mend_syncs() }
       }
       :second => _ = picker.idle(1s)
     }

@@ -1,14 +1,12 @@
 // Sample data for the other tests.
 import idmap { Id }
-import io
-import system { FakeDisk }
-import tasks
 import time
 import ../approval_file
-import ../book { Book, Security }
+import ../book { Book, HeldShares, Hold, Security }
 
 pub const header = "ticker,issuer,lender,shares,expires\n"
 
+// The usual approvals. At 10:00, MSFT's has expired, and one of AAPL's has two hours left.
 pub const approvals = """
   ticker,issuer,lender,shares,expires
   TSLA,Tesla Inc.,Northbank,300,2027-01-07T16:00:00Z
@@ -18,11 +16,14 @@ pub const approvals = """
 
   """
 
-pub const thousand_tesla = "{header}TSLA,Tesla Inc.,Elm,1000,2099-01-01T00:00:00Z\n"
+// 1,000 TSLA that outlast any test, for those that don't set the clock.
+pub const tesla_until_2099 = "{header}TSLA,Tesla Inc.,Elm,1000,2099-01-01T00:00:00Z\n"
 
-pub const north_thousand = "{header}TSLA,Tesla Inc.,North,1000,2027-01-07T16:00:00Z\n"
+// 1,000 TSLA that expire on the day of the samples.
+pub const tesla_until_1600 = "{header}TSLA,Tesla Inc.,North,1000,2027-01-07T16:00:00Z\n"
 
-pub const three_thousands = """
+// 1,000 each of three lasting securities, whose tickers can be mistaken for the key f.
+pub const tesla_ford_and_cf = """
   ticker,issuer,lender,shares,expires
   TSLA,Tesla Inc.,North,1000,2099-01-01T00:00:00Z
   F,Ford,North,1000,2099-01-01T00:00:00Z
@@ -58,17 +59,4 @@ pub fn id_of(book: Book, ticker: Str) -> Id<Security> {
   book.securities.find(ticker) else panic("there's no {ticker}")
 }
 
-pub fn disk() -> FakeDisk {
-  var disk = FakeDisk.new()
-  disk.write_file("approvals.csv", approvals)
-  disk.write_file("holds.csv", no_holds)
-  disk
-}
-
-// Keeps the holds file busy, as another picker does while it saves to a slow disk.
-pub fn take_a_turn(time: Duration) {
-  io.update("holds.csv", contents => {
-    _ = tasks.sleep(time)
-    copy (contents else panic("the sample disk has a holds file"))
-  })
-}
+pub fn tesla(order: Str, shares: HeldShares) -> Hold { Hold { order, ticker: "TSLA", shares } }
