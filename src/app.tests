@@ -12,7 +12,7 @@ with Clock = FakeClock { ms: at("10:00:00").ms() },
   Log = FakeLog.new()
 
 // Starts a picker, which holds these shares and releases them.
-fn after_release(hold: Hold) -> App {
+fn with_release_to_undo(hold: Hold) -> App {
   var app = App.new(open_desk(), Zone.new_utc())
   app.desk.place(hold)
   app.releasing = app.desk.book.choose(hold)
@@ -29,7 +29,7 @@ fn is_restored(edit app: App) -> Bool {
 
 test "of two traders who undo at once, one gets the shares, and the other can try again" {
   holds = [tesla("A", 200), tesla("B", 200)]
-  apps = tasks.map(holds.map(it => after_release(it)), before => {
+  apps = tasks.map(holds.map(it => with_release_to_undo(it)), before => {
     var app = copy before
     app.undo_release()
     app
@@ -42,7 +42,7 @@ test "of two traders who undo at once, one gets the shares, and the other can tr
 }
 
 test "an undo goes by an approval that expires during the wait for another picker" {
-  var app = after_release(tesla("A", 100))
+  var app = with_release_to_undo(tesla("A", 100))
   Clock.ms = (at("16:00:00") - 2s).ms()
   _ = tasks.all(
     () => {
@@ -62,7 +62,7 @@ fn fill_a(edit desk: Desk) {
 }
 
 test "whatever fails, a hold comes back whole and at most once, though it's filled at once" {
-  var app = after_release(tesla("A", 100)), other = open_desk()
+  var app = with_release_to_undo(tesla("A", 100)), other = open_desk()
   other.place(tesla("B", 50))
   _ = other.fill(other.book.choose(tesla("B", 50)), 20)
   before = saved()
@@ -98,7 +98,7 @@ table Change | done: Str  | maybe: Str {
 // Starts a picker, and takes it to the last key of a change to order A.
 fn ready_for(change: Change) -> App {
   hold = tesla("A", 100)
-  if change is :undo { return after_release(hold) }
+  if change is :undo { return with_release_to_undo(hold) }
 
   var app = App.new(open_desk(), Zone.new_utc())
   if change is :hold {

@@ -1,60 +1,20 @@
-// A Session runs the view with no terminal.
 import clock { FakeClock }
 import io
 import system { FakeLog }
-import tasks
-import zone { Zone }
-import extra/tui { Frame }
+import zone
 import ./book
 import ./desk
-import ./fill_report
 import ./helpers/files {
-  calls_in_a_save, fail_next_save_late, mend_syncs, open_desk, saved, saved_holds,
+  approve, calls_in_a_save, fail_next_save_late, mend_syncs, open_desk, recorded, saved,
+  saved_holds,
 }
 import ./helpers/keys { Stroke, backspace, down, escape, reload, sent_for, undo }
-import ./helpers/samples { at }
+import ./helpers/samples { at, no_holds, north, tesla_and_apple, tesla_ford_and_cf }
+import ./helpers/screen { Picker }
 
 with Clock = FakeClock { ms: at("10:00:00").ms(), frozen: true },
   Fs, Disk, FileInfo, FileControl = files.disk(),
   Log = FakeLog.new()
-
-type Picker { app: App, session: ui.Session }
-
-fn Picker.start() -> Picker {
-  Picker { app: App.new(open_desk(), Zone.new_utc()), session: ui.Session.new((80, 24)) }
-}
-
-fn Picker.draw(edit self) -> Frame {
-  edit app = @app
-  @session.render((edit provider) => with ui.View = edit provider { show(edit app) })
-}
-
-// Types the keys, and returns the screen's words, with one space between those on a line.
-fn Picker.press(edit self, keys: Str) -> Text {
-  @session.send_keys(keys, uses_alt: false)
-  @draw().text().lines().map(line => line.replace("│", " ").words().list().join(" ")).join("\n")
-}
-
-// Lets time pass with no keys, and returns the last screen. As in the real loop, a new one is drawn
-// only when one of the view's timers is due.
-fn Picker.idle(edit self, time: Duration) -> Text {
-  var screen = @press(""), left = time
-  while @session.next_timeout() is some(wait) and wait <= left {
-    @pass(wait)
-    left -= wait
-    screen = @press("")
-  }
-
-  @pass(left)
-  screen
-}
-
-// Moves the time of day, the monotonic clock and the view's timers.
-fn Picker.pass(edit self, time: Duration) {
-  Clock.ms += time.ms()
-  _ = tasks.sleep(time)
-  @session.advance(time)
-}
 
 test "each security is listed in ticker order, with its usable shares" {
   var picker = Picker.start()
@@ -111,7 +71,7 @@ test "each hold is shown with its own shares, and so is a shortfall of one share
 test "long order IDs keep their start and their end, and the question shows one whole" {
   rows = ["EQ-20270107-DESK4-000123", "EQ-20270107-DESK4-000124", "A1"].map(it => "{it},TSLA,100\n")
   Fs.write_file("approvals.csv", samples.tesla_until_2099)
-  Fs.write_file("holds.csv", samples.no_holds + rows.join(""))
+  Fs.write_file("holds.csv", no_holds + rows.join(""))
   var picker = Picker.start()
   screen = picker.press("")
   expect screen.contains(" A1 100\nEQ-2027…4-000123 100\nEQ-2027…4-000124 100\n")
@@ -130,7 +90,7 @@ test "long lenders keep their start and their end" {
 
 test "long order IDs stay distinct and highlighted, as the list scrolls and the screen is resized" {
   rows = List.filled_by(30, i => "EQ-20270107-DESK4-0001{i.zero_pad(2)},AAPL,1\n")
-  Fs.write_file("holds.csv", samples.no_holds + rows.join(""))
+  Fs.write_file("holds.csv", no_holds + rows.join(""))
   var picker = Picker.start()
   _ = picker.press("\t\t" + down.repeat(20))
   for (columns, shown) in [
@@ -320,7 +280,7 @@ test "y releases nothing if another picker has changed the hold behind the quest
 test "y says that the hold has gone, if it has" {
   var picker = Picker.start()
   _ = picker.press("\rB\r500\r\t\t\r")
-  Fs.write_file("holds.csv", samples.no_holds)
+  Fs.write_file("holds.csv", no_holds)
   expect picker.press("y").contains("That hold has gone.")
 }
 
@@ -328,7 +288,7 @@ test "y doesn't release an equal hold that was placed after the first was seen t
   var picker = Picker.start()
   _ = picker.press("\rB\r500\r\t\t\r")
   held = io.read("holds.csv")
-  io.save("holds.csv", samples.no_holds)
+  io.save("holds.csv", no_holds)
   _ = picker.idle(1s)
   io.save("holds.csv", held)
   expect picker.press("y").contains("That hold has changed") and Fs.files["holds.csv"] == held
@@ -429,7 +389,7 @@ test "Ctrl-R reloads at once, and a warning stays until a bad file is mended" {
 }
 
 test "approvals that are joined by stray quotes leave the last good figures, and allow no hold" {
-  Fs.write_file("approvals.csv", samples.tesla_ford_and_cf)
+  Fs.write_file("approvals.csv", tesla_ford_and_cf)
   var picker = Picker.start()
   Fs.write_file("approvals.csv", samples.stray_quotes)
   screen = picker.idle(1s).replace("\n", " ")
@@ -469,7 +429,7 @@ test "a holds file that's cut short frees no shares, and isn't saved over" {
   Fs.write_file("approvals.csv", samples.tesla_until_2099)
   var picker = Picker.start()
   _ = picker.press("\rA\r900\r")
-  cut = "{samples.no_holds}A,TSLA,9"
+  cut = "{no_holds}A,TSLA,9"
   Fs.write_file("holds.csv", cut)
   screen = picker.idle(1s)
   expect screen.contains("Tesla Inc. 1,000 900 0 100") and screen.contains("Can't load the holds")
@@ -481,34 +441,10 @@ test "a holds file that's cut short frees no shares, and isn't saved over" {
   expect Fs.files["holds.csv"] == cut
 }
 
-// Each row is a lender of TSLA, its shares and its expiry.
-fn approve(rows: [Str]) {
-  Fs.write_file("approvals.csv", samples.header + rows.map(it => "TSLA,Tesla Inc.,{it}\n").join(""))
-}
-
-const north = "North,1000,2027-01-07T16:00:00Z"
-
-// Starts a picker, holds shares for order A, and goes to the holds panel.
-fn Picker.holding(shares: Int) -> Picker {
-  var picker = Picker.start()
-  expect picker.press("\rA\r{shares}\r\t\t").contains("Held")
-  picker
-}
-
-// Returns TSLA's Approved, Held, Sold and Usable, once the picker has had time to reload.
-fn Picker.tesla(edit self) -> Text {
-  @session.advance(1s)
-  @press("").lines().filter_map(it => it.strip_prefix("TSLA Tesla Inc. ")).join("")
-}
-
-// Returns the rows that --fills prints.
-fn recorded() -> List<Text> {
-  fill_report.text(saved().parts).lines()[1..].map(it => "{it}")
-}
-
 test "a partial fill stays sold through a release and a restart" {
   approve([north])
-  var picker = Picker.holding(600)
+  var picker = Picker.start()
+  picker.hold_and_focus("A", 600)
   before = io.read("holds.csv")
   for (typed, problem) in [
     ("0", "whole number"),
@@ -543,7 +479,8 @@ test "a blank fill takes all, by expiry and lender, and each part is sold until 
     "Elm,150,2027-01-07T11:00:00-05:00",
     "Ash,900,2027-01-07T09:00:00Z",
   ])
-  var picker = Picker.holding(600)
+  var picker = Picker.start()
+  picker.hold_and_focus("A", 600)
   expect picker.press("f{each("", " ")}\r").contains("No pending orders")
   for (time, shown) in [
     ("10:00:00", "750 0 600 150"),
@@ -584,7 +521,8 @@ test "a fill with too little room is recorded, and the rest is sold for 24 hours
 
 test "a part keeps its expiry, though its approval is withdrawn or moved" {
   approve(["North,600,2027-01-07T16:00:00Z", "Harbor,400,2027-01-07T16:00:00Z"])
-  var picker = Picker.holding(300)
+  var picker = Picker.start()
+  picker.hold_and_focus("A", 300)
   _ = picker.press("f\r")
   _ = picker.press(escape)
   expect picker.press("\rA\r200\r\t\tf\r").contains("Filled 200 TSLA for order A.")
@@ -604,7 +542,9 @@ test "a part keeps its expiry, though its approval is withdrawn or moved" {
 
 test "nothing is filled or released if another picker fills the hold behind the dialog" {
   approve([north])
-  var picker = Picker.holding(600), other = Picker.start()
+  var picker = Picker.start()
+  picker.hold_and_focus("A", 600)
+  var other = Picker.start()
   wait = each(0s, 1s)  // With a wait, this picker reloads behind its dialog.
   _ = picker.press("f100")
   _ = other.press("\t\tf100\r")
@@ -621,7 +561,9 @@ test "nothing is filled or released if another picker fills the hold behind the 
 
 test "a fill is refused if its hold has gone, even if an equal one has come" {
   approve([north])
-  var picker = Picker.holding(300), other = Picker.start()
+  var picker = Picker.start()
+  picker.hold_and_focus("A", 300)
+  var other = Picker.start()
   _ = picker.press("f")
   _ = other.press("\t\t{each("\ry", "f\r")}")
   _ = picker.idle(1s)
@@ -637,7 +579,8 @@ test "a fill is refused if its hold has gone, even if an equal one has come" {
 
 test "a fill is refused while the approval file is bad, and the record stays as it was" {
   approve([north])
-  var picker = Picker.holding(600)
+  var picker = Picker.start()
+  picker.hold_and_focus("A", 600)
   _ = picker.press("f100\r")
   approve([north, "Elm,lots,2027-01-07T16:00:00Z"])
   one_row: List<Text> = ["2027-01-07T10:00:00Z,A,TSLA,100,North,2027-01-07T16:00:00Z"]
@@ -649,7 +592,8 @@ test "a fill is refused while the approval file is bad, and the record stays as 
 
 test "a fill that's refused for a bad approval file can be entered again once that's mended" {
   approve([north])
-  var picker = Picker.holding(600)
+  var picker = Picker.start()
+  picker.hold_and_focus("A", 600)
   approve(["North,lots,2027-01-07T16:00:00Z"])
   expect picker.press("f100\r").contains("Can't load the approvals") and recorded().is_empty()
   approve([north])
@@ -658,7 +602,7 @@ test "a fill that's refused for a bad approval file can be entered again once th
 
 test "f is offered only in the holds panel, and shows the selected order's whole ID" {
   id = "EQ-20270107-DESK4-000123"
-  Fs.write_file("holds.csv", "{samples.no_holds}A,AAPL,1\n{id},AAPL,1500\n")
+  Fs.write_file("holds.csv", "{no_holds}A,AAPL,1\n{id},AAPL,1500\n")
   var picker = Picker.start()
   expect not picker.press("").contains("f fill")
     and not picker.press("\tf").contains("Record a fill")
@@ -667,25 +611,9 @@ test "f is offered only in the holds panel, and shows the selected order's whole
   expect picker.press(" 1,200 \r").contains("Filled 1,200 AAPL for order {id}.")
 }
 
-// Starts a picker with 1,000 TSLA and 500 AAPL approved, these holds, and TSLA's holds in focus.
-fn Picker.with_holds(rows: Str) -> Picker {
-  apple = "AAPL,Apple Inc.,North,500,2027-01-07T16:00:00Z\n"
-  Fs.write_file("approvals.csv", samples.tesla_until_1600 + apple)
-  Fs.write_file("holds.csv", samples.no_holds + rows)
-  var picker = Picker.start()
-  expect picker.press("{down}\t\t").contains("TSLA approvals")
-  picker
-}
-
-// Starts a picker as above, which has just released the 100 TSLA of order A.
-fn Picker.after_release() -> Picker {
-  var picker = Picker.with_holds("A,TSLA,100\n")
-  expect picker.press("\ry").contains("Released 100 TSLA for order A.")
-  picker
-}
-
 test "Ctrl-G puts back the last release once, and is in the key help only until then" {
-  var picker = Picker.with_holds("A,TSLA,600\n"), other = Picker.start()
+  var picker = Picker.in_tesla_holds(tesla_and_apple, "A,TSLA,600\n", via: down)
+  var other = Picker.start()
   expect other.tesla() == "1,000 600 0 400"
   before = picker.press(undo)
   expect before.contains("Nothing to undo.") and not before.contains("ctrl+g")
@@ -702,7 +630,7 @@ test "Ctrl-G puts back the last release once, and is in the key help only until 
 }
 
 test "an undo puts back what was left after a fill, and a fill is never undone" {
-  var picker = Picker.with_holds("A,TSLA,600\n")
+  var picker = Picker.in_tesla_holds(tesla_and_apple, "A,TSLA,600\n", via: down)
   _ = picker.press("f250\r")
   before = recorded()
   expect picker.press("\t\t\ry{undo}").contains("Restored 350 TSLA for order A.")
@@ -712,14 +640,16 @@ test "an undo puts back what was left after a fill, and a fill is never undone" 
 }
 
 test "there's one step of undo" {
-  var picker = Picker.with_holds("A,TSLA,300\nB,TSLA,200\n")
+  var picker = Picker.in_tesla_holds(tesla_and_apple, "A,TSLA,300\nB,TSLA,200\n", via: down)
   _ = picker.press("\ry")
   expect picker.press("\t\t\ry{undo}").contains("Restored 200 TSLA for order B.")
   expect picker.press(undo).contains("Nothing to undo.") and picker.tesla() == "1,000 200 0 800"
 }
 
 test "an undo outlasts a search, a hold and another picker's release, and leaves them alone" {
-  var picker = Picker.after_release(), other = Picker.start()
+  var picker = Picker.in_tesla_holds(tesla_and_apple, "A,TSLA,100\n", via: down)
+  picker.release("100 TSLA for order A")
+  var other = Picker.start()
   _ = picker.press(escape)
   expect picker.press("aapl\rC\r50\r").contains("Held 50 AAPL for order C.")
   expect other.press("tsla\rD\r200\r\t\t\ry").contains("Released 200 TSLA for order D.")
@@ -736,7 +666,9 @@ test "an undo outlasts a search, a hold and another picker's release, and leaves
 }
 
 test "an undo is refused while its order's ID is in use again" {
-  var picker = Picker.after_release(), other = Picker.start()
+  var picker = Picker.in_tesla_holds(tesla_and_apple, "A,TSLA,100\n", via: down)
+  picker.release("100 TSLA for order A")
+  var other = Picker.start()
   _ = other.press("aapl\rA\r10\r")
   before = io.read("holds.csv")
   expect picker.press(undo)
@@ -750,7 +682,7 @@ test "an undo is refused while its order's ID is in use again" {
 }
 
 test "a release that's refused doesn't take the place of the one to undo" {
-  var picker = Picker.with_holds("A,TSLA,100\nB,TSLA,200\n")
+  var picker = Picker.in_tesla_holds(tesla_and_apple, "A,TSLA,100\nB,TSLA,200\n", via: down)
   expect picker.press("\ry\t\t\r").contains("Release 200 TSLA for order B?")
   var other = Picker.start()
   _ = other.press("tsla\t\tf50\r")
@@ -760,7 +692,8 @@ test "a release that's refused doesn't take the place of the one to undo" {
 }
 
 test "an undo waits for a damaged holds file to be mended, but is forgotten at a restart" {
-  var picker = Picker.after_release()
+  var picker = Picker.in_tesla_holds(tesla_and_apple, "A,TSLA,100\n", via: down)
+  picker.release("100 TSLA for order A")
   whole = io.read("holds.csv")
   cut = whole[..whole.size - 1]
   io.save("holds.csv", cut)
@@ -778,7 +711,9 @@ test "an undo waits for a damaged holds file to be mended, but is forgotten at a
 type Shortage = held | sold | cut | expired | withdrawn
 
 test "an undo is refused whole while some of its shares aren't usable" {
-  var picker = Picker.after_release(), other = Picker.start()
+  var picker = Picker.in_tesla_holds(tesla_and_apple, "A,TSLA,100\n", via: down)
+  picker.release("100 TSLA for order A")
+  var other = Picker.start()
   shortage = each(Shortage.all)
   match shortage {
     :held => _ = other.press("tsla\rB\r901\r")
@@ -799,7 +734,8 @@ test "an undo is refused whole while some of its shares aren't usable" {
 }
 
 test "an undo is refused while the approval file is bad or missing, or the holds file has gone" {
-  var picker = Picker.after_release()
+  var picker = Picker.in_tesla_holds(tesla_and_apple, "A,TSLA,100\n", via: down)
+  picker.release("100 TSLA for order A")
   good = copy Fs.files
   match each(0..3) {
     0 => approve(["North,lots,2027-01-07T16:00:00Z"])
@@ -816,7 +752,7 @@ test "an undo is refused while the approval file is bad or missing, or the holds
 }
 
 test "Ctrl-G works in any panel, whatever is selected, and leaves the selection where it is" {
-  var picker = Picker.with_holds("A,TSLA,100\nB,TSLA,200\n")
+  var picker = Picker.in_tesla_holds(tesla_and_apple, "A,TSLA,100\nB,TSLA,200\n", via: down)
   _ = picker.press("\ry")
   _ = picker.press(escape)
   keys = each("", down, "inc{down}", "zzz", "\t", "{down}\t", "{down}\t\t")
@@ -827,7 +763,7 @@ test "Ctrl-G works in any panel, whatever is selected, and leaves the selection 
 }
 
 test "Ctrl-G does nothing in the fill form or the release question" {
-  var picker = Picker.with_holds("A,TSLA,100\nB,TSLA,200\n")
+  var picker = Picker.in_tesla_holds(tesla_and_apple, "A,TSLA,100\nB,TSLA,200\n", via: down)
   dialog = picker.press("\ry\t\t{each("f", "\r")}")
   expect picker.press(undo) == dialog and saved_holds() == ["B 200 TSLA"]
   _ = picker.press(escape)
@@ -836,7 +772,8 @@ test "Ctrl-G does nothing in the fill form or the release question" {
 }
 
 test "an undo that's saved but reported as failed doesn't put the hold back a second time" {
-  var picker = Picker.after_release()
+  var picker = Picker.in_tesla_holds(tesla_and_apple, "A,TSLA,100\n", via: down)
+  picker.release("100 TSLA for order A")
   fail_next_save_late()
   screen = picker.press(undo)
   mend_syncs()
@@ -849,7 +786,8 @@ test "an undo that's saved but reported as failed doesn't put the hold back a se
 }
 
 test "an undo that the disk has no room for can be tried again" {
-  var picker = Picker.after_release()
+  var picker = Picker.in_tesla_holds(tesla_and_apple, "A,TSLA,100\n", via: down)
+  picker.release("100 TSLA for order A")
   Fs.free_bytes = 0
   expect picker.press(undo).contains("Can't restore 100 TSLA for order A. Can't save the holds")
   Fs.free_bytes = 1000
@@ -857,7 +795,8 @@ test "an undo that the disk has no room for can be tried again" {
 }
 
 test "whichever call to the disk fails, an undo is used up exactly if the hold is back" {
-  var picker = Picker.after_release()
+  var picker = Picker.in_tesla_holds(tesla_and_apple, "A,TSLA,100\n", via: down)
+  picker.release("100 TSLA for order A")
   call = each(0..=calls_in_a_save)
   Fs.failing_calls = [call]
   _ = picker.press(undo)
@@ -866,7 +805,7 @@ test "whichever call to the disk fails, an undo is used up exactly if the hold i
 }
 
 test "whichever call to the disk fails, a release is the one to undo exactly if its hold has gone" {
-  var picker = Picker.with_holds("A,TSLA,100\nB,TSLA,200\n")
+  var picker = Picker.in_tesla_holds(tesla_and_apple, "A,TSLA,100\nB,TSLA,200\n", via: down)
   _ = picker.press("\ry\t\t\r")
   call = each(0..=calls_in_a_save)
   Fs.failing_calls = [call]
@@ -878,18 +817,8 @@ test "whichever call to the disk fails, a release is the one to undo exactly if 
   expect picker.press(undo).contains("Restored {restored}.")
 }
 
-// Starts a picker on TSLA, F and CF, with these holds. It has searched for tsla, and the focus is
-// on the first hold.
-fn Picker.on_first_hold(holds: Str = samples.two_holds) -> Picker {
-  Fs.write_file("approvals.csv", samples.tesla_ford_and_cf)
-  Fs.write_file("holds.csv", holds)
-  var picker = Picker.start()
-  expect picker.press("tsla\t\t").contains("f fill")
-  picker
-}
-
 test "a search that's typed after a release or a fill goes into the search, and fills nothing" {
-  var picker = Picker.on_first_hold()
+  var picker = Picker.in_tesla_holds(tesla_ford_and_cf, "A,TSLA,100\nB,TSLA,200\n")
   _ = picker.press(each("\ry", "f40\r", "f{escape}", "\rn"))
   before = io.read("holds.csv")
   expect picker.press("cf\r").contains("> tslacf ")
@@ -897,12 +826,13 @@ test "a search that's typed after a release or a fill goes into the search, and 
 }
 
 test "after a partial fill, Tab and Tab go back to its order" {
-  var picker = Picker.on_first_hold()
+  var picker = Picker.in_tesla_holds(tesla_ford_and_cf, "A,TSLA,100\nB,TSLA,200\n")
   expect picker.press("f40\r\t\tf").contains("Holding 60 TSLA for order A")
 }
 
 test "f and Enter fill nothing once another picker has released the selected hold" {
-  var picker = Picker.on_first_hold(), other = Picker.start()
+  var picker = Picker.in_tesla_holds(tesla_ford_and_cf, "A,TSLA,100\nB,TSLA,200\n")
+  var other = Picker.start()
   _ = other.press("tsla\t\t\ry")
   expect not picker.idle(1s).contains(" A 100\n")
   _ = picker.press("f\r")
@@ -910,15 +840,16 @@ test "f and Enter fill nothing once another picker has released the selected hol
 }
 
 test "a key that comes just as the selected hold is seen to go doesn't act on the next one" {
-  var picker = Picker.on_first_hold()
-  Fs.write_file("holds.csv", "{samples.no_holds}B,TSLA,200\n")
+  var picker = Picker.in_tesla_holds(tesla_ford_and_cf, "A,TSLA,100\nB,TSLA,200\n")
+  Fs.write_file("holds.csv", "{no_holds}B,TSLA,200\n")
   picker.pass(each(0s, 1s))
   _ = picker.press(each("f\r", "{reload}f\r", "\ry", "{reload}\ry"))
   expect saved_holds() == ["B 200 TSLA"] and recorded().is_empty()
 }
 
 test "the focus stays on its hold when another picker releases a different one" {
-  var picker = Picker.on_first_hold(), other = Picker.start()
+  var picker = Picker.in_tesla_holds(tesla_ford_and_cf, "A,TSLA,100\nB,TSLA,200\n")
+  var other = Picker.start()
   _ = other.press("tsla\t\t{down}\ry")
   expect not picker.idle(1s).contains("B 200\n")
   expect picker.press("f").contains("Holding 100 TSLA for order A")
@@ -934,21 +865,21 @@ fn Picker.press_failing_late(edit self, keys: Str) -> Text {
 const check_the_holds = "so check the holds. Can't save the holds: "
 
 test "a fill that may have been saved closes its form, and says so" {
-  var picker = Picker.on_first_hold("{samples.no_holds}A,TSLA,600\n")
+  var picker = Picker.in_tesla_holds(tesla_ford_and_cf, "A,TSLA,600\n")
   screen = picker.press_failing_late("f250\r")
   expect screen.contains("May have filled 250 TSLA for order A, {check_the_holds}")
   expect not screen.contains("Record a fill") and screen.contains("Tesla Inc. 1,000 350 250 400")
 }
 
 test "a hold that may have been saved closes its form, and says so" {
-  var picker = Picker.on_first_hold("{samples.no_holds}A,TSLA,600\n")
+  var picker = Picker.in_tesla_holds(tesla_ford_and_cf, "A,TSLA,600\n")
   screen = picker.press_failing_late("\t\rB\r100\r")
   expect screen.contains("May have held 100 TSLA for order B, {check_the_holds}")
   expect not screen.contains("Hold TSLA") and screen.contains("Tesla Inc. 1,000 700 0 300")
 }
 
 test "a release that may have been saved says so, and can be undone" {
-  var picker = Picker.on_first_hold("{samples.no_holds}A,TSLA,600\nB,TSLA,100\n")
+  var picker = Picker.in_tesla_holds(tesla_ford_and_cf, "A,TSLA,600\nB,TSLA,100\n")
   screen = picker.press_failing_late("{down}\ry")
   expect screen.contains("May have released 100 TSLA for order B, {check_the_holds}")
   expect screen.contains("ctrl+g undo") and screen.contains("Tesla Inc. 1,000 600 0 400")
@@ -1247,7 +1178,7 @@ test "the focus is only ever on a hold that the trader moved it to, and else is 
 ) {
   rows = ["T0,Acme", "T1,Acme", "T2,Acme"].map(it => "{it},Elm,99,2099-01-01T00:00:00Z\n")
   Fs.write_file("approvals.csv", samples.header + rows.join(""))
-  Fs.write_file("holds.csv", "{samples.no_holds}O0,T0,9\nO1,T0,9\nO2,T0,9\nO3,T1,9\n")
+  Fs.write_file("holds.csv", "{no_holds}O0,T0,9\nO1,T0,9\nO2,T0,9\nO3,T1,9\n")
   var picker = Picker.start()
   _ = picker.press("acme")
   for happening in happenings {
@@ -1262,7 +1193,7 @@ test "the focus is only ever on a hold that the trader moved it to, and else is 
       :key(key) => if was_asking or before is not none { _ = picker.press(sent_for(key)) }
       :holds(tickers) => {
         lines = List.filled_by(tickers.size, i => "O{i},T{tickers[i]},9\n")
-        Fs.write_file("holds.csv", samples.no_holds + lines.join(""))
+        Fs.write_file("holds.csv", no_holds + lines.join(""))
       }
       :approvals(kind) => {
         first = [rows[0], rows[0].replace("Acme", "Zenith"), ""][kind]
@@ -1326,7 +1257,7 @@ test "on any screen, an order or a lender is shown whole, or else by its start a
 ) {
   name = start + [Glyph.letter] + end
   Fs.write_file("approvals.csv", "{samples.header}F,Ford,{spell(name)},9,2027-01-08T00:00:00Z\n")
-  Fs.write_file("holds.csv", "{samples.no_holds}{spell(name)},F,5\n")
+  Fs.write_file("holds.csv", "{no_holds}{spell(name)},F,5\n")
   var picker = Picker.start()
   picker.session.resize((columns, 24))
   screen = picker.draw().text()

@@ -3,6 +3,7 @@ import io
 import system { FakeDisk }
 import tasks
 import ../desk { Desk }
+import ../fill_report
 import ../hold_file
 import ./samples
 
@@ -18,6 +19,11 @@ pub fn disk() -> FakeDisk {
 
 pub fn open_desk() -> Desk { Desk.open("approvals.csv", "holds.csv") }
 
+// Replaces the approvals. Each row is a lender of TSLA, its shares and its expiry.
+pub fn approve(rows: [Str]) {
+  Fs.write_file("approvals.csv", samples.header + rows.map(it => "TSLA,Tesla Inc.,{it}\n").join(""))
+}
+
 // Returns what's in the holds file. This makes no call to the disk, so no fault can touch it.
 pub fn saved() -> hold_file.Contents { hold_file.parse(Fs.files["holds.csv"]) }
 
@@ -29,6 +35,11 @@ pub fn saved_holds() -> List<Text> {
 // Returns each saved part, as in "40 North" or "60 uncovered".
 pub fn saved_parts() -> List<Text> {
   saved().parts.map(it => "{it.shares} {it.lender else "uncovered"}")
+}
+
+// Returns the rows that --fills prints.
+pub fn recorded() -> List<Text> {
+  fill_report.text(saved().parts).lines()[1..].map(it => "{it}")
 }
 
 // A save makes fewer calls to the disk than this, as the tests that use it check.

@@ -19,8 +19,12 @@ pub const approvals = """
 // 1,000 TSLA that outlast any test, for those that don't set the clock.
 pub const tesla_until_2099 = "{header}TSLA,Tesla Inc.,Elm,1000,2099-01-01T00:00:00Z\n"
 
-// 1,000 TSLA that expire on the day of the samples.
-pub const tesla_until_1600 = "{header}TSLA,Tesla Inc.,North,1000,2027-01-07T16:00:00Z\n"
+// 1,000 TSLA that expire on the day of the samples, as a row for `files.approve` and as a file.
+pub const north = "North,1000,2027-01-07T16:00:00Z"
+pub const tesla_until_1600 = "{header}TSLA,Tesla Inc.,{north}\n"
+
+// The same, and 500 AAPL, which are listed first.
+pub const tesla_and_apple = "{tesla_until_1600}AAPL,Apple Inc.,North,500,2027-01-07T16:00:00Z\n"
 
 // 1,000 each of three lasting securities, whose tickers can be mistaken for the key f.
 pub const tesla_ford_and_cf = """
