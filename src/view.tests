@@ -1,13 +1,11 @@
+// What the list and the panels show. The tests of the view's other subjects are in view/.
 import clock { FakeClock }
 import io
 import system { FakeLog }
 import zone
 import ./book
 import ./desk
-import ./helpers/files {
-  approve, calls_in_a_save, fail_next_save_late, mend_syncs, open_desk, recorded, saved,
-  saved_holds,
-}
+import ./helpers/files { approve, open_desk, recorded, saved, saved_holds }
 import ./helpers/keys { Stroke, backspace, down, escape, reload, sent_for, undo }
 import ./helpers/samples { at, no_holds, north, tesla_and_apple, tesla_ford_and_cf }
 import ./helpers/screen { Picker }
@@ -204,14 +202,6 @@ test "the form shows its own security's usable shares, as holds and expiries cha
   expect picker.press("").contains("Usable 3,500")
 }
 
-test "a hold that can't be saved says so, and holds nothing" {
-  var picker = Picker.start()
-  Fs.free_bytes = 0
-  screen = picker.press("\rA\r1000\r")
-  expect screen.contains("Can't save the holds") and not screen.contains("Held 1,000")
-  expect picker.press(escape).contains("Apple Inc. 7,000 0 0 7,000")
-}
-
 test "an approval that expires while the form is open doesn't count" {
   var picker = Picker.start()
   expect picker.press("\rA\r7000").contains("Usable 7,000")
@@ -292,59 +282,6 @@ test "y doesn't release an equal hold that was placed after the first was seen t
   _ = picker.idle(1s)
   io.save("holds.csv", held)
   expect picker.press("y").contains("That hold has changed") and Fs.files["holds.csv"] == held
-}
-
-test "the selected hold stays selected when another picker releases the one above it" {
-  Fs.write_file("holds.csv", "order,ticker,shares\nB,AAPL,2\nC,AAPL,3\nD,AAPL,4\n")
-  var picker = Picker.start()
-  _ = picker.press("\t\t{down}")
-  Fs.write_file("holds.csv", "order,ticker,shares\nC,AAPL,3\nD,AAPL,4\n")
-  _ = picker.idle(1s)
-  expect picker.press("\ry").contains("Released 3 AAPL for order C.")
-  expect Fs.files["holds.csv"] == "order,ticker,shares\nD,AAPL,4\n"
-}
-
-test "when the selected hold goes, the next one is selected, or else the last" {
-  Fs.write_file("holds.csv", "order,ticker,shares\nA,AAPL,1\nB,AAPL,2\nC,AAPL,3\nD,AAPL,4\n")
-  var picker = Picker.start()
-  expect picker.press("\t\t{down}{down}\ry").contains("Released 3 AAPL for order C.")
-  expect picker.press("\t\t\ry").contains("Released 4 AAPL for order D.")
-  expect picker.press("\t\t\ry").contains("Released 2 AAPL for order B.")
-}
-
-test "when the selected security leaves the list, the next one's first hold is selected" {
-  Fs.write_file("holds.csv", "order,ticker,shares\nB,AAPL,2\nC,AAPL,3\nG,GONE,4\nH,GONE,5\n")
-  var picker = Picker.start()
-  _ = picker.press("{down}\t{down}")
-  Fs.write_file("holds.csv", "order,ticker,shares\nB,AAPL,2\nC,AAPL,3\n")
-  _ = picker.idle(1s)
-  expect picker.press("\t\t\r").contains("Release 2 AAPL for order B?")
-}
-
-test "a release that can't be saved says so, and keeps the hold" {
-  var picker = Picker.start()
-  _ = picker.press("\rA\r1000\r")
-  Fs.free_bytes = 0
-  screen = picker.press("\t\t\ry")
-  expect screen.contains("Can't save the holds")
-    and screen.contains("Apple Inc. 7,000 1,000 0 6,000")
-}
-
-test "a release that fails once the file is replaced says so, and the screen shows the file" {
-  var picker = Picker.start()
-  _ = picker.press("\rA\r1000\r")
-  screen = picker.press_failing_late("\t\t\ry")
-  expect screen.contains("May have released 1,000 AAPL for order A, {check_the_holds}")
-  expect screen.contains("Apple Inc. 7,000 0 0 7,000")
-}
-
-test "a changed file is loaded by itself, and the selection stays on its security" {
-  var picker = Picker.start()
-  expect picker.press(down).contains("MSFT approvals")
-  Fs.write_file("approvals.csv", "{samples.approvals}AMD,AMD Inc.,Elm,40,2027-01-08T00:00:00Z\n")
-  picker.session.advance(1s)
-  screen = picker.press("")
-  expect screen.contains("AMD AMD Inc. 40 0 0 40") and screen.contains("MSFT approvals")
 }
 
 test "another picker's holds and releases show within a second" {
@@ -771,120 +708,6 @@ test "Ctrl-G does nothing in the fill form or the release question" {
   expect saved_holds() == ["B 200 TSLA", "A 100 TSLA"]
 }
 
-test "an undo that's saved but reported as failed doesn't put the hold back a second time" {
-  var picker = Picker.in_tesla_holds(tesla_and_apple, "A,TSLA,100\n", via: down)
-  picker.release("100 TSLA for order A")
-  fail_next_save_late()
-  screen = picker.press(undo)
-  mend_syncs()
-  expect screen.contains("Tesla Inc. 1,000 100 0 900")
-
-  var other = Picker.start()
-  _ = other.press("tsla\t\t{each("f\r", "\ry")}")
-  expect picker.press(undo).contains("Nothing to undo.") and saved_holds().is_empty()
-  expect screen.contains("May have restored 100 TSLA for order A, so check the holds. Can't save")
-}
-
-test "an undo that the disk has no room for can be tried again" {
-  var picker = Picker.in_tesla_holds(tesla_and_apple, "A,TSLA,100\n", via: down)
-  picker.release("100 TSLA for order A")
-  Fs.free_bytes = 0
-  expect picker.press(undo).contains("Can't restore 100 TSLA for order A. Can't save the holds")
-  Fs.free_bytes = 1000
-  expect picker.press(undo).contains("Restored 100 TSLA for order A.")
-}
-
-test "whichever call to the disk fails, an undo is used up exactly if the hold is back" {
-  var picker = Picker.in_tesla_holds(tesla_and_apple, "A,TSLA,100\n", via: down)
-  picker.release("100 TSLA for order A")
-  call = each(0..=calls_in_a_save)
-  Fs.failing_calls = [call]
-  _ = picker.press(undo)
-  expect call < calls_in_a_save or not Fs.failing_calls.is_empty()
-  expect saved_holds() == if picker.app.undoable is none { ["A 100 TSLA"] } else { [] }
-}
-
-test "whichever call to the disk fails, a release is the one to undo exactly if its hold has gone" {
-  var picker = Picker.in_tesla_holds(tesla_and_apple, "A,TSLA,100\nB,TSLA,200\n", via: down)
-  _ = picker.press("\ry\t\t\r")
-  call = each(0..=calls_in_a_save)
-  Fs.failing_calls = [call]
-  _ = picker.press("y")
-  expect call < calls_in_a_save or not Fs.failing_calls.is_empty()
-  Fs.failing_calls = []
-
-  restored = if saved_holds().is_empty() { "200 TSLA for order B" } else { "100 TSLA for order A" }
-  expect picker.press(undo).contains("Restored {restored}.")
-}
-
-test "a search that's typed after a release or a fill goes into the search, and fills nothing" {
-  var picker = Picker.in_tesla_holds(tesla_ford_and_cf, "A,TSLA,100\nB,TSLA,200\n")
-  _ = picker.press(each("\ry", "f40\r", "f{escape}", "\rn"))
-  before = io.read("holds.csv")
-  expect picker.press("cf\r").contains("> tslacf ")
-  expect Fs.files["holds.csv"] == before and saved_holds().has("B 200 TSLA")
-}
-
-test "after a partial fill, Tab and Tab go back to its order" {
-  var picker = Picker.in_tesla_holds(tesla_ford_and_cf, "A,TSLA,100\nB,TSLA,200\n")
-  expect picker.press("f40\r\t\tf").contains("Holding 60 TSLA for order A")
-}
-
-test "f and Enter fill nothing once another picker has released the selected hold" {
-  var picker = Picker.in_tesla_holds(tesla_ford_and_cf, "A,TSLA,100\nB,TSLA,200\n")
-  var other = Picker.start()
-  _ = other.press("tsla\t\t\ry")
-  expect not picker.idle(1s).contains(" A 100\n")
-  _ = picker.press("f\r")
-  expect saved_holds() == ["B 200 TSLA"] and recorded().is_empty()
-}
-
-test "a key that comes just as the selected hold is seen to go doesn't act on the next one" {
-  var picker = Picker.in_tesla_holds(tesla_ford_and_cf, "A,TSLA,100\nB,TSLA,200\n")
-  Fs.write_file("holds.csv", "{no_holds}B,TSLA,200\n")
-  picker.pass(each(0s, 1s))
-  _ = picker.press(each("f\r", "{reload}f\r", "\ry", "{reload}\ry"))
-  expect saved_holds() == ["B 200 TSLA"] and recorded().is_empty()
-}
-
-test "the focus stays on its hold when another picker releases a different one" {
-  var picker = Picker.in_tesla_holds(tesla_ford_and_cf, "A,TSLA,100\nB,TSLA,200\n")
-  var other = Picker.start()
-  _ = other.press("tsla\t\t{down}\ry")
-  expect not picker.idle(1s).contains("B 200\n")
-  expect picker.press("f").contains("Holding 100 TSLA for order A")
-}
-
-// Presses the keys, of which the last makes a save that fails at its very end. Returns the screen's
-// words on one line.
-fn Picker.press_failing_late(edit self, keys: Str) -> Text {
-  fail_next_save_late()
-  @press(keys).replace("\n", " ")
-}
-
-const check_the_holds = "so check the holds. Can't save the holds: "
-
-test "a fill that may have been saved closes its form, and says so" {
-  var picker = Picker.in_tesla_holds(tesla_ford_and_cf, "A,TSLA,600\n")
-  screen = picker.press_failing_late("f250\r")
-  expect screen.contains("May have filled 250 TSLA for order A, {check_the_holds}")
-  expect not screen.contains("Record a fill") and screen.contains("Tesla Inc. 1,000 350 250 400")
-}
-
-test "a hold that may have been saved closes its form, and says so" {
-  var picker = Picker.in_tesla_holds(tesla_ford_and_cf, "A,TSLA,600\n")
-  screen = picker.press_failing_late("\t\rB\r100\r")
-  expect screen.contains("May have held 100 TSLA for order B, {check_the_holds}")
-  expect not screen.contains("Hold TSLA") and screen.contains("Tesla Inc. 1,000 700 0 300")
-}
-
-test "a release that may have been saved says so, and can be undone" {
-  var picker = Picker.in_tesla_holds(tesla_ford_and_cf, "A,TSLA,600\nB,TSLA,100\n")
-  screen = picker.press_failing_late("{down}\ry")
-  expect screen.contains("May have released 100 TSLA for order B, {check_the_holds}")
-  expect screen.contains("ctrl+g undo") and screen.contains("Tesla Inc. 1,000 600 0 400")
-}
-
 type Action = Stroke
   where it is :letter | :digit | :enter | :tab | :down | :escape | :yes | :whole_hold | :fill
     | :undo
@@ -1107,113 +930,6 @@ test "through a day shared with another picker, the screen and the file agree wi
       == day.orders.sorted_by(it => it.id).map(it => it.hold())
     expect each_share_on_record()
       == day.sold.map(it => ("O{it.order} T{it.ticker}", it.is_covered, it.until))
-  }
-}
-
-type Five = Int where 0 <= it <= 4
-
-// Each is whether one of the orders O0 to O4 has a hold.
-type Pending = [Bool; 5]
-
-fn write_holds(pending: Pending) {
-  var text = "order,ticker,shares\n"
-  for id, is_pending in pending {
-    if is_pending { text.add("O{id},AAPL,10\n") }
-  }
-
-  Fs.write_file("holds.csv", text)
-}
-
-test "however holds come and go around it, the hold that was selected is the one released" (
-  chosen: Five,
-  first: Pending,
-  later: List<Pending>,
-  places_one: Bool,
-) {
-  var pending = copy first
-  pending[chosen] = true
-  write_holds(pending)
-  var picker = Picker.start()
-  _ = picker.press("\t\t" + down.repeat(pending[..chosen].count(it => it)))
-  for others in later.first_items(3) {
-    pending = others
-    pending[chosen] = true
-    write_holds(pending)
-    _ = picker.idle(1s)
-  }
-
-  if places_one {
-    expect picker.press("\t\rNEW\r1\r\t\t").contains("Held 1 AAPL")
-  }
-
-  expect picker.press("\ry").contains("Released 10 AAPL for order O{chosen}.")
-}
-
-// What can happen while a trader is in the holds, or in a dialog that was opened from there.
-type Happening =
-  | key(HoldsKey)
-  | holds(List<Few>)  // Another picker leaves orders O0, O1 and so on, on these tickers.
-  | approvals(Few)    // T0 is as it was, has an issuer that doesn't match, or is withdrawn.
-  | disk(Few)         // It works, is full, or fails at the very end of a save.
-  | second
-
-type HoldsKey = Stroke
-  where it is :down | :enter | :fill | :digit | :yes | :no | :escape | :undo | :reload
-
-fn Picker.is_asking(self) -> Bool { @app.filling is not none or @app.releasing is not none }
-
-// Returns the ticker and the order of the hold that the focus is on.
-fn Picker.focused_hold(self) -> (Text, Text)? {
-  if @session.focused_name() != "holds" { return none }
-  (@app.desk.book.securities.at(try @app.selected_security()).ticker, @app.selected_order)
-}
-
-fn Picker.is_listing(self, ticker: Str, order: Str) -> Bool {
-  @app.matches.has(samples.id_of(@app.desk.book, ticker))
-    and @app.desk.book.all_holds().any(it => it.ticker == ticker and it.order == order)
-}
-
-test "the focus is only ever on a hold that the trader moved it to, and else is in the search" (
-  happenings: [Happening; 12],
-) {
-  rows = ["T0,Acme", "T1,Acme", "T2,Acme"].map(it => "{it},Elm,99,2099-01-01T00:00:00Z\n")
-  Fs.write_file("approvals.csv", samples.header + rows.join(""))
-  Fs.write_file("holds.csv", "{no_holds}O0,T0,9\nO1,T0,9\nO2,T0,9\nO3,T1,9\n")
-  var picker = Picker.start()
-  _ = picker.press("acme")
-  for happening in happenings {
-    // The trader goes back to the holds, if there are any.
-    for _ in 0..2 {
-      if not picker.is_asking() and picker.focused_hold() is none { _ = picker.press("\t") }
-    }
-
-    (was_asking, before) = (picker.is_asking(), picker.focused_hold())
-    match happening {
-      :key(:escape) if not was_asking => continue  // This would start a new search.
-      :key(key) => if was_asking or before is not none { _ = picker.press(sent_for(key)) }
-      :holds(tickers) => {
-        lines = List.filled_by(tickers.size, i => "O{i},T{tickers[i]},9\n")
-        Fs.write_file("holds.csv", no_holds + lines.join(""))
-      }
-      :approvals(kind) => {
-        first = [rows[0], rows[0].replace("Acme", "Zenith"), ""][kind]
-        Fs.write_file("approvals.csv", samples.header + first + rows[1] + rows[2])
-      }
-      :disk(kind) => {
-        Fs.free_bytes = if kind == 1 { 0 } else { 1_000_000 }
-        if kind == 2 { fail_next_save_late() } else { mend_syncs() }
-      }
-      :second => _ = picker.idle(1s)
-    }
-
-    expect picker.app.typed == "acme"
-    if picker.is_asking() or happening is :key(:down) { continue }
-
-    if before is some((ticker, order)) and picker.is_listing(ticker, order) {
-      expect picker.focused_hold() == before
-    } else if was_asking or before is not none {
-      expect picker.session.focused_name() == "search"
-    }
   }
 }
 
