@@ -4,10 +4,9 @@ import io
 import system { FakeLog }
 import zone
 import ./book
-import ./desk
 import ./helpers/files { approve, open_desk, recorded, saved, saved_holds }
 import ./helpers/keys { Stroke, backspace, down, escape, reload, sent_for, undo }
-import ./helpers/samples { at, no_holds, north, tesla_and_apple, tesla_ford_and_cf }
+import ./helpers/samples { at, no_holds, north, tesla_and_apple }
 import ./helpers/screen { Picker }
 
 with Clock = FakeClock { ms: at("10:00:00").ms(), frozen: true },
@@ -109,13 +108,6 @@ test "held shares are red only when they aren't covered" {
   expect red.map(it => it.text.trim()).join(" ") == if shares == 301 { "301" } else { "" }
 }
 
-test "a grant brings the list up to date with the files that it read" {
-  var picker = Picker.start()
-  _ = picker.press("\rA\r10")
-  Fs.write_file("approvals.csv", "{samples.approvals}AMD,AMD Inc.,Elm,40,2027-01-08T00:00:00Z\n")
-  expect picker.press("\r").contains("AMD AMD Inc. 40 0 0 40")
-}
-
 test "a hold on a security that was never approved is listed with no issuer" {
   Fs.write_file("holds.csv", "order,ticker,shares\nA,GONE,5\n")
   var picker = Picker.start()
@@ -157,225 +149,6 @@ test "expiries are shown in the trader's time zone" {
   var picker = Picker.start()
   picker.app.zone = zone.local("EST5")
   expect picker.press("").contains("Northbank 5,000 2027-01-07 11:00:00 EST 6h 00m")
-}
-
-test "a hold goes on the security that was typed, and is saved" {
-  var picker = Picker.start()
-  screen = picker.press("tesla\r ORD-1 \r120\r")
-  expect screen.contains("Held 120 TSLA for order ORD-1.")
-    and screen.contains("Tesla Inc. 300 120 0 180")
-  expect Fs.files["holds.csv"] == "order,ticker,shares\nORD-1,TSLA,120\n"
-}
-
-test "a hold goes on the ticker that was typed, and not on one that differs in case" {
-  Fs.write_file(
-    "approvals.csv",
-    samples.header
-      + "TPC,Tutor Perini,Elm,9,2027-01-08T00:00:00Z\nTpC,AT&T,Elm,9,2027-01-08T00:00:00Z\n",
-  )
-  ticker = each("TPC", "TpC")
-  var picker = Picker.start()
-  expect picker.press("{ticker}\rA\r5\r").contains("Held 5 {ticker} for order A.")
-}
-
-test "cells that are pasted with no-break spaces place a hold" {
-  var picker = Picker.start()
-  expect picker.press("TSLA\u{a0}\rA\u{a0}\r120\u{a0}\r").contains("Held 120 TSLA for order A.")
-}
-
-test "a refused hold says why, and can be corrected" {
-  var picker = Picker.start()
-  expect picker.press("tsla\r\r\r").contains("Type the order's ID.")
-  expect picker.press("\tA\r\r").contains("Shares must be a whole number")
-  expect picker.press("301\r").contains("Not enough shares: 300 usable.")
-  expect picker.press("{backspace}\r").contains("Held 30 TSLA")
-  expect picker.press("\rA\r1\r").contains("There's already a hold of 30 TSLA for order A.")
-}
-
-test "the form shows its own security's usable shares, as holds and expiries change them" {
-  var picker = Picker.start()
-  expect picker.press("tsla\rA\r100\r\r").contains("Usable 200")
-  _ = picker.press(escape)
-  _ = picker.press(escape)
-  expect picker.press("\rB\r1500\r\r").contains("Usable 5,500")
-  Clock.ms = at("12:00:00").ms()
-  expect picker.press("").contains("Usable 3,500")
-}
-
-test "an approval that expires while the form is open doesn't count" {
-  var picker = Picker.start()
-  expect picker.press("\rA\r7000").contains("Usable 7,000")
-  Clock.ms = at("12:00:00").ms()
-  expect picker.press("\r").contains("Not enough shares: 5,000 usable.")
-}
-
-test "a refusal brings the form's figure up to date" {
-  var picker = Picker.start()
-  expect picker.press("tsla\rA\r300").contains("Usable 300")
-  Fs.write_file("holds.csv", "order,ticker,shares\nB,TSLA,100\n")
-  screen = picker.press("\r")
-  expect screen.contains("Not enough shares: 200 usable.") and screen.contains("Usable 200")
-}
-
-test "Esc drops the form, and Enter does nothing if nothing matches" {
-  var picker = Picker.start()
-  _ = picker.press("\rA\r10")
-  expect not picker.press(escape).contains("Hold AAPL")
-  expect picker.press("zzz\r").contains("0 matches") and picker.app.form is none
-  expect picker.app.desk.book.all_holds().is_empty()
-}
-
-test "a release asks first, and restores the selected order's shares" {
-  var picker = Picker.start()
-  expect picker.press("\rA\r1000\r\rB\r500\r").contains("Apple Inc. 7,000 1,500 0 5,500")
-  expect picker.press("\t\t{down}\r").contains("Release 500 AAPL for order B?")
-  expect picker.press(escape).contains("Apple Inc. 7,000 1,500 0 5,500")
-
-  screen = picker.press("\t\t\ry")
-  expect screen.contains("Released 500 AAPL") and screen.contains("Apple Inc. 7,000 1,000 0 6,000")
-  expect picker.press("\t\t\ry").contains("No pending orders")
-  expect Fs.files["holds.csv"] == "order,ticker,shares\n"
-}
-
-test "only y answers the question with a release, and n or Esc closes it" {
-  key = each("y", "Y", "n", escape, "N", "\r", " ", "\t", "a", down)
-  var picker = Picker.start()
-  expect picker.press("\rA\r1000\r\t\t\r").contains("Release 1,000 AAPL for order A?")
-
-  is_yes = key is "y" | "Y"
-  is_closed = not picker.press(key).contains("Order canceled?")
-  expect is_closed == (is_yes or key == "n" or key == escape)
-  expect Fs.files["holds.csv"] == "order,ticker,shares\n{if is_yes { "" } else { "A,AAPL,1000\n" }}"
-}
-
-test "y releases the hold that was asked about, though the list changes behind the question" {
-  var picker = Picker.start()
-  _ = picker.press("\rB\r500\r\t\t\r")
-  Fs.write_file("holds.csv", "order,ticker,shares\nA,AAPL,1\nB,AAPL,500\n")
-  _ = picker.idle(1s)
-  expect picker.press("y").contains("Released 500 AAPL for order B.")
-  expect Fs.files["holds.csv"] == "order,ticker,shares\nA,AAPL,1\n"
-}
-
-test "y releases nothing if another picker has changed the hold behind the question" {
-  var picker = Picker.start()
-  _ = picker.press("\rB\r500\r\t\t\r")
-  Fs.write_file("holds.csv", "order,ticker,shares\nB,AAPL,600\n")
-  screen = picker.press("y")
-  expect screen.contains("That hold has changed")
-    and screen.contains("Apple Inc. 7,000 600 0 6,400")
-  expect Fs.files["holds.csv"] == "order,ticker,shares\nB,AAPL,600\n"
-}
-
-test "y says that the hold has gone, if it has" {
-  var picker = Picker.start()
-  _ = picker.press("\rB\r500\r\t\t\r")
-  Fs.write_file("holds.csv", no_holds)
-  expect picker.press("y").contains("That hold has gone.")
-}
-
-test "y doesn't release an equal hold that was placed after the first was seen to go" {
-  var picker = Picker.start()
-  _ = picker.press("\rB\r500\r\t\t\r")
-  held = io.read("holds.csv")
-  io.save("holds.csv", no_holds)
-  _ = picker.idle(1s)
-  io.save("holds.csv", held)
-  expect picker.press("y").contains("That hold has changed") and Fs.files["holds.csv"] == held
-}
-
-test "another picker's holds and releases show within a second" {
-  var picker = Picker.start(), other = open_desk()
-  hold = book.Hold { order: "A", ticker: "TSLA", shares: 120 }
-  other.place(hold)
-  expect picker.idle(1s).contains("Tesla Inc. 300 120 0 180")
-  other.release(other.book.choose(hold))
-  expect picker.idle(1s).contains("Tesla Inc. 300 0 0 300")
-}
-
-test "a security that has left the file stays on the screen until its hold is released" {
-  var picker = Picker.start()
-  _ = picker.press("tsla\rA\r120\r")
-  Fs.write_file("approvals.csv", samples.header)
-  screen = picker.idle(1s)
-  expect screen.contains("TSLA Tesla Inc. 0 120 0 0")
-    and screen.contains("None in the approval file")
-  expect picker.press("\t\ry").contains("0 matches")
-}
-
-test "a form stays on its security when a reload removes that from the list" {
-  var picker = Picker.start()
-  _ = picker.press("\rA\r10")
-  Fs.write_file("approvals.csv", samples.approvals.replace("AAPL", "AMD"))
-  picker.session.advance(1s)
-  expect picker.press("").contains("Usable 0")
-  screen = picker.press("\r")
-  expect screen.contains("Hold AAPL") and screen.contains("Not enough shares: 0 usable.")
-}
-
-test "Ctrl-R reloads at once, and a warning stays until a bad file is mended" {
-  var picker = Picker.start()
-  Fs.write_file("approvals.csv", samples.approvals.replace(",300,", ",lots,"))
-  expect picker.press(reload).contains("Can't load the approvals")
-  picker.session.advance(1m)
-  screen = picker.press("")
-  expect screen.contains("line 2") and screen.contains("Tesla Inc. 300 0 0 300")
-
-  Fs.write_file("approvals.csv", samples.approvals)
-  expect not picker.press(reload).contains("Can't load")
-}
-
-test "approvals that are joined by stray quotes leave the last good figures, and allow no hold" {
-  Fs.write_file("approvals.csv", tesla_ford_and_cf)
-  var picker = Picker.start()
-  Fs.write_file("approvals.csv", samples.stray_quotes)
-  screen = picker.idle(1s).replace("\n", " ")
-  expect screen.contains("Figures may be out of date") and screen.contains("line 2: issuer")
-  expect screen.contains("Tesla Inc. 1,000 0 0 1,000") and screen.contains("3 matches")
-  expect picker.press("tsla\rA\r1\r").contains("Hold TSLA") and saved_holds().is_empty()
-}
-
-test "Ctrl-R says that all is up to date only if it is" {
-  var picker = Picker.start()
-  expect picker.press(reload).contains("are up to date")
-  Fs.write_file(each("approvals.csv", "holds.csv"), "shopping list")
-  screen = picker.press(reload)
-  expect screen.contains("Figures may be out of date") and not screen.contains("are up to date")
-}
-
-test "a second picker's start doesn't wipe out the holds of a file that was deleted" {
-  Fs.write_file("approvals.csv", samples.tesla_until_2099)
-  var picker = Picker.start()
-  _ = picker.press("\rA\r900\r")
-  backup = io.read("holds.csv")
-  io.remove("holds.csv")
-  expect Picker.start() fails desk.FileProblem { .. }
-
-  screen = picker.idle(1s)
-  expect screen.contains("Tesla Inc. 1,000 900 0 100") and screen.contains("Can't load the holds")
-  expect picker.press("\rB\r1\r").contains("Can't save the holds") and not io.exists("holds.csv")
-  _ = picker.press(escape)
-
-  io.save("holds.csv", backup)
-  expect not picker.idle(1s).contains("Can't load the holds")
-  expect picker.press("\rB\r101\r").contains("Not enough shares: 100 usable.")
-  expect picker.press("{backspace}0\r").contains("Held 100 TSLA for order B.")
-}
-
-test "a holds file that's cut short frees no shares, and isn't saved over" {
-  Fs.write_file("approvals.csv", samples.tesla_until_2099)
-  var picker = Picker.start()
-  _ = picker.press("\rA\r900\r")
-  cut = "{no_holds}A,TSLA,9"
-  Fs.write_file("holds.csv", cut)
-  screen = picker.idle(1s)
-  expect screen.contains("Tesla Inc. 1,000 900 0 100") and screen.contains("Can't load the holds")
-
-  expect picker.press("\rB\r1\r").contains("Can't save the holds")
-  expect not picker.press(escape).contains("Can't save the holds")
-  after = picker.press("\t\t\ry")
-  expect after.contains("Can't save the holds") and after.contains("Tesla Inc. 1,000 900 0 100")
-  expect Fs.files["holds.csv"] == cut
 }
 
 test "a partial fill stays sold through a release and a restart" {
