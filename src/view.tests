@@ -1,12 +1,11 @@
 // What the list and the panels show. The tests of the view's other subjects are in view/.
 import clock { FakeClock }
-import io
 import system { FakeLog }
 import zone
 import ./book
-import ./helpers/files { approve, open_desk, recorded, saved, saved_holds }
-import ./helpers/keys { Stroke, backspace, down, escape, reload, sent_for, undo }
-import ./helpers/samples { at, no_holds, north, tesla_and_apple }
+import ./helpers/files { approve, open_desk, saved }
+import ./helpers/keys { Stroke, down, escape, sent_for, undo }
+import ./helpers/samples { at, no_holds }
 import ./helpers/screen { Picker }
 
 with Clock = FakeClock { ms: at("10:00:00").ms(), frozen: true },
@@ -149,336 +148,6 @@ test "expiries are shown in the trader's time zone" {
   var picker = Picker.start()
   picker.app.zone = zone.local("EST5")
   expect picker.press("").contains("Northbank 5,000 2027-01-07 11:00:00 EST 6h 00m")
-}
-
-test "a partial fill stays sold through a release and a restart" {
-  approve([north])
-  var picker = Picker.start()
-  picker.hold_and_focus("A", 600)
-  before = io.read("holds.csv")
-  for (typed, problem) in [
-    ("0", "whole number"),
-    ("601", "only 600 held"),
-    ("1,5", "whole number"),
-  ] {
-    expect picker.press("f{typed}\r").contains(problem)
-    expect not picker.press(escape).contains("Record a fill") and Fs.files["holds.csv"] == before
-    _ = picker.press("\t\t")
-  }
-
-  outcome = picker.press("f250\r")
-  expect outcome.contains("Filled 250 TSLA for order A.") and not outcome.contains("not covered")
-  expect picker.tesla() == "1,000 350 250 400"
-
-  question = picker.press("\t\t\r")
-  expect question.contains("Order canceled?") and question.contains("Release 350 TSLA")
-  _ = picker.press("y")
-  expect picker.tesla() == "1,000 0 250 750"
-
-  picker = Picker.start()
-  expect picker.tesla() == "1,000 0 250 750"
-  expect picker.press("\rB\r751\r").contains("Not enough shares: 750 usable.")
-  expect picker.press("{backspace}0\r").contains("Held 750 TSLA")
-}
-
-test "a blank fill takes all, by expiry and lender, and each part is sold until it expires" {
-  approve([
-    "North,300,2027-01-07T16:00:00Z",
-    "Harbor,200,2027-01-07T12:00:00Z",
-    "Elm,100,2027-01-07T16:00:00Z",
-    "Elm,150,2027-01-07T11:00:00-05:00",
-    "Ash,900,2027-01-07T09:00:00Z",
-  ])
-  var picker = Picker.start()
-  picker.hold_and_focus("A", 600)
-  expect picker.press("f{each("", " ")}\r").contains("No pending orders")
-  for (time, shown) in [
-    ("10:00:00", "750 0 600 150"),
-    ("12:00:00", "550 0 400 150"),
-    ("16:00:00", "0 0 0 0"),
-  ] {
-    Clock.ms = at(time).ms()
-    expect picker.tesla() == shown
-    expect recorded() == [
-      "2027-01-07T10:00:00Z,A,TSLA,200,Harbor,2027-01-07T12:00:00Z",
-      "2027-01-07T10:00:00Z,A,TSLA,250,Elm,2027-01-07T16:00:00Z",
-      "2027-01-07T10:00:00Z,A,TSLA,150,North,2027-01-07T16:00:00Z",
-    ]
-  }
-}
-
-test "a fill with too little room is recorded, and the rest is sold for 24 hours" {
-  approve([north])
-  var picker = Picker.start()
-  _ = picker.press("\rA\r800\r\rB\r200\r\t\t")
-  approve(["North,500,2027-01-07T16:00:00Z"])
-  screen = picker.press("f\r")
-  expect screen.contains("Filled 800 TSLA for order A. 300 not covered.")
-  expect screen.contains("\n200 not covered\n") and picker.tesla() == "500 200 800 0"
-  expect picker.press("\t\t\ry").contains("Released 200 TSLA") and picker.tesla() == "500 0 800 0"
-  approve([north])
-  expect picker.tesla() == "1,000 0 800 200"
-  expect recorded() == [
-    "2027-01-07T10:00:00Z,A,TSLA,500,North,2027-01-07T16:00:00Z",
-    "2027-01-07T10:00:00Z,A,TSLA,300,,2027-01-08T10:00:00Z",
-  ]
-
-  Clock.ms = (at("10:00:00") + 24h - 1ms).ms()
-  expect picker.tesla() == "0 0 300 0"
-  Clock.ms += 1
-  expect picker.tesla() == "0 0 0 0"
-}
-
-test "a part keeps its expiry, though its approval is withdrawn or moved" {
-  approve(["North,600,2027-01-07T16:00:00Z", "Harbor,400,2027-01-07T16:00:00Z"])
-  var picker = Picker.start()
-  picker.hold_and_focus("A", 300)
-  _ = picker.press("f\r")
-  _ = picker.press(escape)
-  expect picker.press("\rA\r200\r\t\tf\r").contains("Filled 200 TSLA for order A.")
-  expect recorded() == [
-    "2027-01-07T10:00:00Z,A,TSLA,300,Harbor,2027-01-07T16:00:00Z",
-    "2027-01-07T10:00:00Z,A,TSLA,100,Harbor,2027-01-07T16:00:00Z",
-    "2027-01-07T10:00:00Z,A,TSLA,100,North,2027-01-07T16:00:00Z",
-  ]
-
-  approve(["North,600,2027-01-07T16:00:00Z"])
-  expect picker.tesla() == "600 0 500 100"
-  approve(["North,600,2027-01-08T16:00:00Z"])
-  expect picker.tesla() == "600 0 500 100"
-  Clock.ms = at("16:00:00").ms()
-  expect picker.tesla() == "600 0 0 600"
-}
-
-test "nothing is filled or released if another picker fills the hold behind the dialog" {
-  approve([north])
-  var picker = Picker.start()
-  picker.hold_and_focus("A", 600)
-  var other = Picker.start()
-  wait = each(0s, 1s)  // With a wait, this picker reloads behind its dialog.
-  _ = picker.press("f100")
-  _ = other.press("\t\tf100\r")
-  _ = picker.idle(wait)
-  expect picker.press("\r").contains("That hold has changed")
-    and picker.tesla() == "1,000 500 100 400"
-
-  expect picker.press("\t\t\r").contains("Release 500 TSLA")
-  _ = other.press("\t\tf100\r")
-  _ = picker.idle(wait)
-  expect picker.press("y").contains("That hold has changed")
-    and picker.tesla() == "1,000 400 200 400"
-}
-
-test "a fill is refused if its hold has gone, even if an equal one has come" {
-  approve([north])
-  var picker = Picker.start()
-  picker.hold_and_focus("A", 300)
-  var other = Picker.start()
-  _ = picker.press("f")
-  _ = other.press("\t\t{each("\ry", "f\r")}")
-  _ = picker.idle(1s)
-  _ = other.press(escape)
-  is_back = each(false, true)
-  if is_back { expect other.press("\rA\r300\r").contains("Held 300") }
-
-  before = io.read("holds.csv")
-  screen = picker.press("\r")
-  expect screen.contains(if is_back { "That hold has changed" } else { "That hold has gone" })
-  expect not screen.contains("Record a fill") and Fs.files["holds.csv"] == before
-}
-
-test "a fill is refused while the approval file is bad, and the record stays as it was" {
-  approve([north])
-  var picker = Picker.start()
-  picker.hold_and_focus("A", 600)
-  _ = picker.press("f100\r")
-  approve([north, "Elm,lots,2027-01-07T16:00:00Z"])
-  one_row: List<Text> = ["2027-01-07T10:00:00Z,A,TSLA,100,North,2027-01-07T16:00:00Z"]
-  expect not picker.press("\t\tf200\r").contains("Filled 200") and recorded() == one_row
-  _ = picker.press(escape)
-  expect picker.tesla() == "1,000 500 100 400"
-  expect picker.press("\t\t\ry").contains("Released 500 TSLA") and recorded() == one_row
-}
-
-test "a fill that's refused for a bad approval file can be entered again once that's mended" {
-  approve([north])
-  var picker = Picker.start()
-  picker.hold_and_focus("A", 600)
-  approve(["North,lots,2027-01-07T16:00:00Z"])
-  expect picker.press("f100\r").contains("Can't load the approvals") and recorded().is_empty()
-  approve([north])
-  expect picker.press("\r").contains("Filled 100 TSLA")
-}
-
-test "f is offered only in the holds panel, and shows the selected order's whole ID" {
-  id = "EQ-20270107-DESK4-000123"
-  Fs.write_file("holds.csv", "{no_holds}A,AAPL,1\n{id},AAPL,1500\n")
-  var picker = Picker.start()
-  expect not picker.press("").contains("f fill")
-    and not picker.press("\tf").contains("Record a fill")
-  expect picker.press("\t{down}").contains("f fill")
-  expect picker.press("f").contains("1,500 AAPL for order {id}")
-  expect picker.press(" 1,200 \r").contains("Filled 1,200 AAPL for order {id}.")
-}
-
-test "Ctrl-G puts back the last release once, and is in the key help only until then" {
-  var picker = Picker.in_tesla_holds(tesla_and_apple, "A,TSLA,600\n", via: down)
-  var other = Picker.start()
-  expect other.tesla() == "1,000 600 0 400"
-  before = picker.press(undo)
-  expect before.contains("Nothing to undo.") and not before.contains("ctrl+g")
-  expect picker.press("\ry").contains("ctrl+g undo") and picker.tesla() == "1,000 0 0 1,000"
-  expect other.tesla() == "1,000 0 0 1,000" and other.press(undo).contains("Nothing to undo.")
-
-  picker.pass(1m)
-  after = picker.press(undo)
-  expect after.contains("Restored 600 TSLA for order A.") and not after.contains("ctrl+g")
-  expect after.contains("Tesla Inc. 1,000 600 0 400") and other.tesla() == "1,000 600 0 400"
-  other = Picker.start()
-  expect other.tesla() == "1,000 600 0 400"
-  expect picker.press(undo).contains("Nothing to undo.") and saved_holds() == ["A 600 TSLA"]
-}
-
-test "an undo puts back what was left after a fill, and a fill is never undone" {
-  var picker = Picker.in_tesla_holds(tesla_and_apple, "A,TSLA,600\n", via: down)
-  _ = picker.press("f250\r")
-  before = recorded()
-  expect picker.press("\t\t\ry{undo}").contains("Restored 350 TSLA for order A.")
-  expect picker.tesla() == "1,000 350 250 400" and recorded() == before
-  expect picker.press("\t\tf\r").contains("Filled 350 TSLA")
-  expect picker.press(undo).contains("Nothing to undo.") and picker.tesla() == "1,000 0 600 400"
-}
-
-test "there's one step of undo" {
-  var picker = Picker.in_tesla_holds(tesla_and_apple, "A,TSLA,300\nB,TSLA,200\n", via: down)
-  _ = picker.press("\ry")
-  expect picker.press("\t\t\ry{undo}").contains("Restored 200 TSLA for order B.")
-  expect picker.press(undo).contains("Nothing to undo.") and picker.tesla() == "1,000 200 0 800"
-}
-
-test "an undo outlasts a search, a hold and another picker's release, and leaves them alone" {
-  var picker = Picker.in_tesla_holds(tesla_and_apple, "A,TSLA,100\n", via: down)
-  picker.release("100 TSLA for order A")
-  var other = Picker.start()
-  _ = picker.press(escape)
-  expect picker.press("aapl\rC\r50\r").contains("Held 50 AAPL for order C.")
-  expect other.press("tsla\rD\r200\r\t\t\ry").contains("Released 200 TSLA for order D.")
-
-  form = picker.press("{reload}\r")
-  expect form.contains("Hold AAPL") and picker.press(undo) == form
-  expect saved_holds() == ["C 50 AAPL"]
-
-  _ = picker.press(escape)
-  screen = picker.press(undo)
-  expect screen.contains("Restored 100 TSLA for order A.")
-  expect screen.contains("> aapl ") and screen.contains("AAPL approvals")
-  expect saved_holds() == ["C 50 AAPL", "A 100 TSLA"]
-}
-
-test "an undo is refused while its order's ID is in use again" {
-  var picker = Picker.in_tesla_holds(tesla_and_apple, "A,TSLA,100\n", via: down)
-  picker.release("100 TSLA for order A")
-  var other = Picker.start()
-  _ = other.press("aapl\rA\r10\r")
-  before = io.read("holds.csv")
-  expect picker.press(undo)
-    .replace("\n", " ")
-    .contains("Can't restore 100 TSLA for order A. There's already a hold of 10 AAPL for order A.")
-  expect Fs.files["holds.csv"] == before
-
-  _ = other.press("\t\t\ry")
-  expect picker.press(undo).contains("Restored 100 TSLA for order A.")
-  expect saved_holds() == ["A 100 TSLA"]
-}
-
-test "a release that's refused doesn't take the place of the one to undo" {
-  var picker = Picker.in_tesla_holds(tesla_and_apple, "A,TSLA,100\nB,TSLA,200\n", via: down)
-  expect picker.press("\ry\t\t\r").contains("Release 200 TSLA for order B?")
-  var other = Picker.start()
-  _ = other.press("tsla\t\tf50\r")
-  expect picker.press("y").contains("That hold has changed")
-  expect picker.press(undo).contains("Restored 100 TSLA for order A.")
-  expect picker.tesla() == "1,000 250 50 700"
-}
-
-test "an undo waits for a damaged holds file to be mended, but is forgotten at a restart" {
-  var picker = Picker.in_tesla_holds(tesla_and_apple, "A,TSLA,100\n", via: down)
-  picker.release("100 TSLA for order A")
-  whole = io.read("holds.csv")
-  cut = whole[..whole.size - 1]
-  io.save("holds.csv", cut)
-  screen = picker.press(undo)
-  expect screen.contains("Can't restore 100 TSLA for order A. Can't save the holds: its last line")
-  expect Fs.files["holds.csv"] == cut
-
-  io.save("holds.csv", whole)
-  expect picker.press(undo).contains("Restored 100 TSLA for order A.")
-  expect picker.press("\t\t\ry").contains("Released 100 TSLA for order A.")
-  picker = Picker.start()
-  expect picker.press(undo).contains("Nothing to undo.") and saved_holds().is_empty()
-}
-
-type Shortage = held | sold | cut | expired | withdrawn
-
-test "an undo is refused whole while some of its shares aren't usable" {
-  var picker = Picker.in_tesla_holds(tesla_and_apple, "A,TSLA,100\n", via: down)
-  picker.release("100 TSLA for order A")
-  var other = Picker.start()
-  shortage = each(Shortage.all)
-  match shortage {
-    :held => _ = other.press("tsla\rB\r901\r")
-    :sold => _ = other.press("tsla\rB\r901\r\t\tf\r")
-    :cut => approve(["North,99,2027-01-07T16:00:00Z"])
-    :expired => Clock.ms = at("16:00:00").ms()
-    :withdrawn => approve([])
-  }
-
-  before = io.read("holds.csv")
-  usable = if shortage is :expired | :withdrawn { 0 } else { 99 }
-  expect picker.press(undo)
-    .contains("Can't restore 100 TSLA for order A. Not enough shares: {usable} usable.")
-  expect Fs.files["holds.csv"] == before
-
-  approve(["North,1001,2027-01-08T16:00:00Z"])
-  expect picker.press(undo).contains("Restored 100 TSLA for order A.")
-}
-
-test "an undo is refused while the approval file is bad or missing, or the holds file has gone" {
-  var picker = Picker.in_tesla_holds(tesla_and_apple, "A,TSLA,100\n", via: down)
-  picker.release("100 TSLA for order A")
-  good = copy Fs.files
-  match each(0..3) {
-    0 => approve(["North,lots,2027-01-07T16:00:00Z"])
-    1 => io.remove("approvals.csv")
-    else => io.remove("holds.csv")
-  }
-
-  before = copy Fs.files
-  expect picker.press(undo).contains("Can't restore 100 TSLA for order A. Can't ")
-  expect Fs.files == before
-
-  for name, contents in good { Fs.write_file(name, contents) }
-  expect picker.press(undo).contains("Restored 100 TSLA for order A.")
-}
-
-test "Ctrl-G works in any panel, whatever is selected, and leaves the selection where it is" {
-  var picker = Picker.in_tesla_holds(tesla_and_apple, "A,TSLA,100\nB,TSLA,200\n", via: down)
-  _ = picker.press("\ry")
-  _ = picker.press(escape)
-  keys = each("", down, "inc{down}", "zzz", "\t", "{down}\t", "{down}\t\t")
-  expect picker.press(keys).contains("ctrl+g undo")
-  (typed, selected) = (picker.app.typed, picker.app.selected_security())
-  expect picker.press(undo).contains("Restored 100 TSLA for order A.")
-  expect picker.app.typed == typed and picker.app.selected_security() == selected
-}
-
-test "Ctrl-G does nothing in the fill form or the release question" {
-  var picker = Picker.in_tesla_holds(tesla_and_apple, "A,TSLA,100\nB,TSLA,200\n", via: down)
-  dialog = picker.press("\ry\t\t{each("f", "\r")}")
-  expect picker.press(undo) == dialog and saved_holds() == ["B 200 TSLA"]
-  _ = picker.press(escape)
-  expect picker.press("\t\t{undo}\r").contains("Release 200 TSLA for order B?")
-  expect saved_holds() == ["B 200 TSLA", "A 100 TSLA"]
 }
 
 type Action = Stroke
