@@ -30,6 +30,15 @@ test "a bad count is refused by its line" {
   ) == "line 3: shares must be a whole number, 0 or more"
 }
 
+test "a count may have a plus sign or leading zeros, but no commas" {
+  for (written, shares) in [("+5", 5), ("007", 7)] {
+    expect parse("{header}A,Acme,Elm,{written},2027-01-07T16:00:00Z")[0].approval.shares == shares
+  }
+
+  expect problem(parse, "{header}A,Acme,Elm,\"1,000\",2027-01-07T16:00:00Z")
+    == "line 2: shares must be a whole number, 0 or more"
+}
+
 test "an expiry needs a time and an offset" {
   expires = each("2027-01-07", "2027-01-07T16:00:00", "2027-02-30T16:00:00Z")
   expect problem(parse, "{header}A,Acme,Elm,1,{expires}")

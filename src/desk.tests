@@ -1,9 +1,10 @@
 import clock { FakeClock }
+import file_details
 import sim
 import system { FakeLog }
 import tasks
 import ./helpers/files {
-  fail_next_save_late, open_desk, saved, saved_holds, saved_parts, take_a_turn,
+  behind_another_picker, fail_next_save_late, open_desk, saved, saved_holds, saved_parts,
 }
 import ./helpers/samples { at, header, id_of, tesla }
 
@@ -63,6 +64,15 @@ test "a picker whose screen is out of date can't take shares that another has" {
   expect second.place(tesla("B", 200)) fails Refusal.too_few_usable(100)
   second.release(unfilled("A", 200))
   expect first.release(unfilled("A", 200)) fails Refusal.not_held
+}
+
+test "a picker on a symbolic link shares the holds file, and leaves the link as it is" {
+  io.save("approvals.csv", samples.tesla_until_1600)
+  file_details.make_symlink("holds.csv", "link.csv")
+  var linked = Desk.open("approvals.csv", "link.csv"), direct = open_desk()
+  linked.place(tesla("A", 1000))
+  expect file_details.link_target("link.csv") == "holds.csv"
+  expect direct.place(tesla("B", 1)) fails Refusal.too_few_usable(0)
 }
 
 test "a hold that has been placed again isn't released in the old one's name" {
@@ -279,17 +289,6 @@ test "a save that fails once the file is replaced is reported, and a reload show
   expect desk.place(tesla("A", 100)) fails FileProblem { .. }
   desk.refresh()
   expect desk.book.all_holds() == [tesla("A", 100)] and desk.usable("TSLA") == 200
-}
-
-// Runs `action` a second after another picker began a turn, which has `wait` left to go.
-fn behind_another_picker<E>(wait: Duration, action: fn() fails E) {
-  _ = tasks.all(
-    () => {
-      _ = tasks.sleep(1s)
-      action()
-    },
-    () => take_a_turn(1s + wait),
-  )
 }
 
 test "an approval that expires during the wait for another picker doesn't count" {

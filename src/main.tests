@@ -6,7 +6,7 @@ import system { FakeEnv, FakeLog, FakeStdin, FakeStdout }
 import tasks
 import unix { FakeTerminal }
 import extra/tui
-import ./helpers/files { take_a_turn }
+import ./helpers/files { behind_another_picker, saved_holds, take_a_turn }
 import ./helpers/keys { Stroke, down, escape, interrupt, quit, reload, sent_for, undo, up }
 import ./helpers/samples
 
@@ -102,18 +102,23 @@ fn screen() -> Text {
   pane.frame(0).text()
 }
 
+// Runs the picker, and returns its exit code and the words that it showed at this time.
+fn main_and_screen_at(time: Duration) -> (u8, Text) {
+  tasks.all(
+    () => main(),
+    () => {
+      _ = tasks.sleep(time)
+      screen().words().list().join(" ")
+    },
+  )
+}
+
 // Runs the picker, types these keys and quits. Returns the words that it showed before the keys.
 fn first_screen(then: Str = "") -> Text {
   Stdin.after(2s, "{then}{quit}")
-  (code, shown) = tasks.all(
-    () => main(),
-    () => {
-      _ = tasks.sleep(1s)
-      screen()
-    },
-  )
+  (code, shown) = main_and_screen_at(1s)
   expect code == 0
-  shown.words().list().join(" ")
+  shown
 }
 
 test "the first start needs --new-holds, and the next has its holds" {
@@ -158,6 +163,39 @@ test "it won't start on a holds file whose last line is unfinished" {
   Stdin.after(1s, quit)
   expect main() == 1 and Fs.files["holds.csv"] == cut
   expect Log.lines.any(it => it.contains("last line is unfinished, so it may have been cut short"))
+}
+
+// Leaves 1,000 TSLA approved, of which order A holds 100.
+fn write_one_hold() {
+  Fs.write_file("approvals.csv", samples.tesla_until_2099)
+  Fs.write_file("holds.csv", "{samples.no_holds}A,TSLA,100\n")
+}
+
+test "Ctrl-C in a dialog ends the picker, and leaves the holds alone" {
+  run_as_written()
+  write_one_hold()
+  (opening, title) =
+    each(("\rB\r1", "Hold TSLA"), ("\t\tf", "Record a fill"), ("\t\t\r", "Order canceled?"))
+  Stdin.after(1s, opening)
+  Stdin.after(3s, interrupt)
+  (code, shown) = main_and_screen_at(2s)
+  expect shown.contains(title) and code == 130 and saved_holds() == ["A 100 TSLA"]
+}
+
+test "a start waits 2 seconds for another picker, but not 4" {
+  run_as_written()
+  write_one_hold()
+  wait = each(2s, 4s)
+  Stdin.after(5s, quit)
+  behind_another_picker(wait, () => {
+    (code, shown) = main_and_screen_at(2500ms)
+    if wait == 2s {
+      expect code == 0 and shown.contains("Tesla Inc. 1,000 100 0 900")
+    } else {
+      expect code == 1
+      expect Log.lines.any(it => it.contains("Can't open the holds") and it.contains("it's busy"))
+    }
+  })
 }
 
 test "a release that fails again behind a stuck picker says so again" {
@@ -334,6 +372,14 @@ test "--fills prints no CSV if the holds file is missing or damaged, even after 
   if damaged is some(contents) { io.save("holds.csv", contents) }
 
   expect run_fills() == (1, "") and Log.lines.any(it => it.contains("Can't load the holds"))
+}
+
+test "--fills doesn't wait for another picker" {
+  write_one_hold()
+  behind_another_picker(each(2s, 4s), () => {
+    started = Clock.monotonic()
+    expect run_fills() == (0, fills_heading) and Clock.monotonic() - started < 100ms
+  })
 }
 
 test "--fills is refused with --new-holds, whether or not the holds file exists" {

@@ -2,9 +2,10 @@
 import clock { FakeClock }
 import system { FakeLog }
 import zone
+import extra/tui { Frame }
 import ./helpers/files
-import ./helpers/keys { down, escape }
-import ./helpers/samples { at }
+import ./helpers/keys { down, escape, quit, reload }
+import ./helpers/samples { at, tesla_until_1600 }
 import ./helpers/screen { Picker }
 
 with Clock = FakeClock { ms: at("10:00:00").ms(), frozen: true },
@@ -71,6 +72,31 @@ test "held shares are red only when they aren't covered" {
   expect red.map(it => it.text.trim()).join(" ") == if shares == 301 { "301" } else { "" }
 }
 
+// Returns each run of text in the ticker's row, with its style apart from the selection's
+// highlight.
+fn runs_of(frame: Frame, ticker: Str) -> List<(Text, Style)> {
+  line = frame.runs().first_where(it => it.get(1)?.text.starts_with(ticker) == true)
+    else panic("it isn't listed")
+  line[1..line.size - 1]  // The first and last are the panel's border.
+    .filter(it => not it.text.is_blank())
+    .map(it => (it.text.words().list().join(" "), Style { ..it.style, reverse: false }))
+}
+
+test "matching letters are bold and yellow, and usable shares are bold and green, or dim at 0" {
+  approvals = "{tesla_until_1600}GME,GameStop,North,0,2027-01-07T16:00:00Z\n"
+  var picker = Picker.in_search(approvals, "A,TSLA,100\n")
+  _ = picker.press("es")
+  frame = picker.draw()
+  expect runs_of(frame, "TSLA") == [
+    ("TSLA T", Style {}),
+    ("es", Style { color: :yellow, bold: true }),
+    ("la Inc. 1,000 100 0", Style {}),
+    ("900", Style { color: :green, bold: true }),
+  ]
+
+  expect runs_of(frame, "GME").last() == ("0", Style { dim: true })
+}
+
 test "a hold on a security that was never approved is listed with no issuer" {
   Fs.write_file("holds.csv", "order,ticker,shares\nA,GONE,5\n")
   var picker = Picker.start()
@@ -112,4 +138,15 @@ test "expiries are shown in the trader's time zone" {
   var picker = Picker.start()
   picker.app.zone = zone.local("EST5")
   expect picker.press("").contains("Northbank 5,000 2027-01-07 11:00:00 EST 6h 00m")
+}
+
+test "Ctrl-Q and Ctrl-R do nothing in a dialog" {
+  var picker = Picker.in_search(tesla_until_1600, "A,TSLA,100\n")
+  (opening, title) =
+    each(("\r", "Hold TSLA"), ("\t\tf", "Record a fill"), ("\t\t\r", "Order canceled?"))
+  dialog = picker.press(opening)
+  expect dialog.contains(title)
+
+  Fs.write_file("approvals.csv", samples.tesla_ford_and_cf)  // A reload would show these.
+  expect picker.press(each(quit, reload)) == dialog and not picker.session.has_quit()
 }

@@ -24,6 +24,8 @@ pub fn approve(rows: [Str]) {
   Fs.write_file("approvals.csv", samples.header + rows.map(it => "TSLA,Tesla Inc.,{it}\n").join(""))
 }
 
+pub fn spoil(name: Str) { Fs.write_file(name, "junk\n") }
+
 // Returns what's in the holds file. This makes no call to the disk, so no fault can touch it.
 pub fn saved() -> hold_file.Contents { hold_file.parse(Fs.files["holds.csv"]) }
 
@@ -57,6 +59,17 @@ pub fn take_a_turn(time: Duration) {
     _ = tasks.sleep(time)
     copy (contents else panic("the sample disk has a holds file"))
   })
+}
+
+// Runs `action` a second after another picker began a turn, which has `wait` left to go.
+pub fn behind_another_picker<E>(wait: Duration, action: fn() fails E) {
+  _ = tasks.all(
+    () => {
+      _ = tasks.sleep(1s)
+      action()
+    },
+    () => take_a_turn(1s + wait),
+  )
 }
 
 // Returns why a file's reader refuses these contents, or "none".

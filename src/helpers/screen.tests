@@ -19,12 +19,16 @@ pub fn Picker.start() -> Picker {
   Picker { app: App.new(files.open_desk(), Zone.new_utc()), session: ui.Session.new((80, 24)) }
 }
 
-// Starts on these approvals and rows of holds, selects TSLA by the keys `via`, and puts the focus
-// on its first hold.
-pub fn Picker.in_tesla_holds(approvals: Str, holds: Str, via: Str = "tsla") -> Picker {
+// Starts on these approvals and rows of holds, with the focus in the search.
+pub fn Picker.in_search(approvals: Str, holds: Str) -> Picker {
   Fs.write_file("approvals.csv", approvals)
   Fs.write_file("holds.csv", samples.no_holds + holds)
-  var picker = Picker.start()
+  Picker.start()
+}
+
+// Starts in the same way, selects TSLA by the keys `via`, and puts the focus on its first hold.
+pub fn Picker.in_tesla_holds(approvals: Str, holds: Str, via: Str = "tsla") -> Picker {
+  var picker = Picker.in_search(approvals, holds)
   screen = picker.press("{via}\t\t")
   expect screen.contains("TSLA approvals") and screen.contains("f fill")
   picker
@@ -75,3 +79,7 @@ pub fn Picker.tesla(edit self) -> Text {
   @session.advance(1s)
   @press("").lines().filter_map(it => it.strip_prefix("TSLA Tesla Inc. ")).join("")
 }
+
+// Returns what the open form says is wrong, or none if no form is open. On the screen, that can be
+// wrapped, or mistaken for the warning under the panels.
+pub fn Picker.form_problem(self) -> Text? { @app.form?.problem else @app.filling?.problem }

@@ -2,9 +2,9 @@
 import clock { FakeClock }
 import io
 import system { FakeLog }
-import ../helpers/files { approve, recorded }
+import ../helpers/files { approve, recorded, spoil }
 import ../helpers/keys { backspace, down, escape }
-import ../helpers/samples { at, no_holds, north }
+import ../helpers/samples { at, no_holds, north, tesla_until_1600 }
 import ../helpers/screen { Picker }
 
 with Clock = FakeClock { ms: at("10:00:00").ms(), frozen: true },
@@ -168,6 +168,19 @@ test "a fill that's refused for a bad approval file can be entered again once th
   expect picker.press("f100\r").contains("Can't load the approvals") and recorded().is_empty()
   approve([north])
   expect picker.press("\r").contains("Filled 100 TSLA")
+}
+
+test "a fill is refused for a hold that has gone before bad approvals, and those before its shares" {
+  var picker = Picker.in_tesla_holds(tesla_until_1600, "A,TSLA,100\n")
+  _ = picker.press("f")
+  spoil("approvals.csv")
+  screen = picker.press("101\r")
+  expect screen.contains("Record a fill") and not screen.contains("Too many shares")
+  expect picker.form_problem() == "Can't load the approvals: it has no column named ticker"
+
+  Fs.write_file("holds.csv", no_holds)
+  closed = picker.press("\r")
+  expect closed.contains("That hold has gone.") and not closed.contains("Record a fill")
 }
 
 test "f is offered only in the holds panel, and shows the selected order's whole ID" {

@@ -1,9 +1,9 @@
 // Placing a hold through its form.
 import clock { FakeClock }
 import system { FakeLog }
-import ../helpers/files
-import ../helpers/keys { backspace, escape }
-import ../helpers/samples { at }
+import ../helpers/files { saved_holds, spoil }
+import ../helpers/keys { backspace, escape, reload }
+import ../helpers/samples { at, tesla_until_1600 }
 import ../helpers/screen { Picker }
 
 with Clock = FakeClock { ms: at("10:00:00").ms(), frozen: true },
@@ -34,6 +34,16 @@ test "cells that are pasted with no-break spaces place a hold" {
   expect picker.press("TSLA\u{a0}\rA\u{a0}\r120\u{a0}\r").contains("Held 120 TSLA for order A.")
 }
 
+test "typed shares may have commas or leading zeros, but no plus sign" {
+  var picker = Picker.in_search(tesla_until_1600, "")
+  expect picker.press("\rA\r+5\r").contains("Shares must be a whole number, 1 or more.")
+  expect saved_holds().is_empty()
+
+  (typed, shares) = each(("1,000", 1000), ("007", 7))
+  _ = picker.press("{backspace}{backspace}{typed}\r")
+  expect saved_holds() == ["A {shares} TSLA"]
+}
+
 test "a refused hold says why, and can be corrected" {
   var picker = Picker.start()
   expect picker.press("tsla\r\r\r").contains("Type the order's ID.")
@@ -41,6 +51,36 @@ test "a refused hold says why, and can be corrected" {
   expect picker.press("301\r").contains("Not enough shares: 300 usable.")
   expect picker.press("{backspace}\r").contains("Held 30 TSLA")
   expect picker.press("\rA\r1\r").contains("There's already a hold of 30 TSLA for order A.")
+}
+
+test "a hold is refused for bad approvals before its order's ID, and for that before its shares" {
+  var picker = Picker.in_search(tesla_until_1600, "A,TSLA,100\n")
+  screen = picker.press("\rA\r5000\r")
+  expect screen.contains("There's already a hold of 100 TSLA for order A.")
+  expect not screen.contains("Not enough shares")
+
+  spoil("approvals.csv")
+  _ = picker.press("\r")
+  expect picker.form_problem() == "Can't load the approvals: it has no column named ticker"
+}
+
+test "with both files bad, the form names the holds, and the warning names the approvals first" {
+  var picker = Picker.in_search(tesla_until_1600, "A,TSLA,100\n")
+  _ = picker.press("\rB\r1")
+  spoil("approvals.csv")
+  spoil("holds.csv")
+  screen = picker.press("\r").replace("\n", " ")
+  expect screen.contains("Hold TSLA")
+  expect screen.contains("Can't save the holds: its first line must be")
+  expect picker.form_problem()
+    == "Can't save the holds: its first line must be order,ticker,shares or "
+      + "order,ticker,shares,time,lender,expires"
+  expect screen.contains("Can't load the approvals: it has no column named ticker")
+
+  Fs.write_file("approvals.csv", tesla_until_1600)
+  _ = picker.press(escape)
+  mended = picker.press(reload).replace("\n", " ")
+  expect mended.contains("Can't load the holds") and not mended.contains("Can't load the approvals")
 }
 
 test "the form shows its own security's usable shares, as holds and expiries change them" {
