@@ -130,7 +130,7 @@ pub fn App.submit_form(edit self) {
     return
   }
 
-  shares = parse_shares(unicode.trim(form.shares)) else {
+  shares = parse_typed_shares(unicode.trim(form.shares)) else {
     form.problem = not_shares
     return
   }
@@ -160,7 +160,7 @@ pub fn App.submit_form(edit self) {
 pub fn App.submit_fill(edit self) {
   edit form = @filling else return
   (hold, typed) = (form.chosen.hold, unicode.trim(form.shares))
-  shares = (if typed.is_empty() { some(hold.shares) } else { parse_shares(typed) }) else {
+  shares = (if typed.is_empty() { some(hold.shares) } else { parse_typed_shares(typed) }) else {
     form.problem = not_shares
     return
   }
@@ -253,15 +253,16 @@ pub fn App.undo_release(edit self) {
   @refresh()
 }
 
-// Commas have to be in their usual places, since 1,00 is more likely a slip than a hundred.
-fn parse_shares(text: Str) -> HeldShares? {
+// A trader types at least 1 share, with no sign. Any commas have to be in their usual places, since
+// 1,00 is more likely a slip than a hundred.
+fn parse_typed_shares(text: Str) -> HeldShares? {
   number = try text.replace(",", "").parse_digits(10)
   if text.has(',') and text != number.with_commas() { return none }
   HeldShares.of(number)
 }
 
-expect parse_shares("1200") == 1200 and parse_shares("1,200") == 1200
+expect parse_typed_shares("1200") == 1200 and parse_typed_shares("1,200") == 1200
 
 expect ["", "0", "-5", "1,20", "1.5", "1k", "9223372036854775808"].all(
-  text => parse_shares(text) is none
+  text => parse_typed_shares(text) is none
 )
