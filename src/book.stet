@@ -234,8 +234,10 @@ pub fn Book.place(edit self, hold: Hold, now: Moment) {
 
 pub fn Book.find_hold(self, order: Str) -> Hold? { @holds.at(try @holds.find(order)) }
 
+fn Book.part_count(self, order: Str) -> Size { @record.parts.count(it => it.order == order) }
+
 pub fn Book.choose(self, hold: Hold) -> Chosen {
-  Chosen { hold, part_count: @record.parts.count(it => it.order == hold.order) }
+  Chosen { hold, part_count: @part_count(hold.order) }
 }
 
 // Marks the chosen hold as outdated, if it isn't in this book.
@@ -243,18 +245,24 @@ pub fn Chosen.watch(edit self, book: Book) {
   if book.find_hold(@hold.order) != @hold { @is_outdated = true }
 }
 
-// True if the chosen hold has gone, and none of it was filled.
+// True if the order has had a fill since its hold was chosen, or `watch` has seen that change or
+// go.
+fn Book.has_fill_or_change_since(self, chosen: Chosen) -> Bool {
+  chosen.is_outdated or @part_count(chosen.hold.order) != chosen.part_count
+}
+
+// True if the chosen hold has gone, and nothing else is known to have happened to it.
 pub fn Book.is_released(self, chosen: Chosen) -> Bool {
-  @find_hold(chosen.hold.order) is none and @choose(chosen.hold) == chosen
+  @find_hold(chosen.hold.order) is none and not @has_fill_or_change_since(chosen)
 }
 
 // Fails if the hold has gone or changed since it was chosen.
-pub fn Book.check(self, chosen: Chosen) {
+pub fn Book.check_unchanged(self, chosen: Chosen) {
   claim succeeds
     == (@hold_for(chosen.hold.order) == chosen.hold and is_up_to_date(chosen, @record.parts))
 
   hold = @find_hold(chosen.hold.order) else fail Refusal.not_held
-  if @choose(hold) != chosen { fail Refusal.changed(hold) }
+  if hold != chosen.hold or @has_fill_or_change_since(chosen) { fail Refusal.changed(hold) }
 }
 
 // Removes the order's hold, and returns it.

@@ -237,7 +237,7 @@ pub fn Desk.fill(edit self, chosen: Chosen, shares: HeldShares) -> Shares {
   claim if fails { identical(@book, old @book) }
 
   @change_holds((edit draft) => {
-    draft.book.check(chosen)
+    draft.book.check_unchanged(chosen)
     draft.follow_approvals()
     if draft.problem() is some(message) { fail FileProblem { message } }
     draft.book.fill(chosen.hold.order, shares, Clock.now())
@@ -265,7 +265,7 @@ pub fn Desk.release(edit self, chosen: Chosen) {
   claim if fails { identical(@book, old @book) }
 
   @change_holds((edit draft) => {
-    draft.book.check(chosen)
+    draft.book.check_unchanged(chosen)
     _ = draft.book.release(chosen.hold.order)
   })
 }
