@@ -4,7 +4,9 @@ import io
 import sim
 import system { FakeLog }
 import tasks
-import ./helpers/files { calls_in_a_save, fail_next_save_late, open_desk, saved, take_a_turn }
+import ./helpers/files {
+  calls_in_a_save, fail_next_save_late, open_desk, saved, spoil, take_a_turn,
+}
 import ./helpers/samples { at, tesla }
 
 with Clock = FakeClock { ms: at("10:00:00").ms() },
@@ -206,6 +208,19 @@ test "whenever another picker saves during one that fails late, the trader is to
 
       Fs.syncs_before_failure = syncs_left
     },
+  )
+}
+
+test "whenever the file goes bad during a save, a change that's refused for that isn't in doubt" {
+  ready = ready_for(:hold)
+  with_pause(
+    () => {
+      var app = copy ready
+      app.make(:hold)
+      expect app.told().starts_with("Held")
+        or app.told().starts_with("Can't save the holds: its first line")
+    },
+    () => spoil("holds.csv"),
   )
 }
 

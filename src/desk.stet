@@ -78,9 +78,7 @@ pub fn Desk.open(
   }
 
   var desk = Desk { approvals: Source { path: approvals_path }, holds: Source { path: holds_path } }
-  desk.follow_approvals()
-  if desk.problem() is some(message) { fail FileProblem { message } }
-
+  desk.require_approvals()
   if new_holds { create_holds(desk.holds.path) }
   check_holds(desk.holds.path)
   desk.follow_holds()
@@ -125,8 +123,16 @@ pub fn Desk.refresh(edit self) {
 
 // Says why the book may be out of date, if it may.
 pub fn Desk.problem(self) -> Text? {
-  if @approvals.problem is some(reason) { return "Can't load the approvals: {reason}" }
-  "Can't load the holds: {try @holds.problem}"
+  @approvals_problem() else "Can't load the holds: {try @holds.problem}"
+}
+
+fn Desk.approvals_problem(self) -> Text? { "Can't load the approvals: {try @approvals.problem}" }
+
+// Brings the approvals up to date, and fails if their file can't be used, as it may have withdrawn
+// one.
+fn Desk.require_approvals(edit self) {
+  @follow_approvals()
+  if @approvals_problem() is some(message) { fail FileProblem { message } }
 }
 
 fn Desk.follow_approvals(edit self) {
@@ -154,8 +160,7 @@ fn load_holds(edit book: Book, contents: [u8]) {
 }
 
 // The approvals and the time are read after the wait for other pickers, since an approval may be
-// cut or expire during it. Nothing is granted while their file can't be read, as it may have
-// withdrawn one.
+// cut or expire during it.
 pub fn Desk.place(edit self, hold: Hold) {
   // The holds are read first, once the wait is over, then the approvals, and the time last of all.
   claim before io.read(path, _) { path == old @approvals.path and hold_file.parse called }
@@ -188,8 +193,7 @@ pub fn Desk.place(edit self, hold: Hold) {
   claim if fails { identical(@book, old @book) }
 
   @change_holds((edit draft) => {
-    draft.follow_approvals()
-    if draft.problem() is some(message) { fail FileProblem { message } }
+    draft.require_approvals()
     draft.book.place(hold, Clock.now())
   })
 }
@@ -238,8 +242,7 @@ pub fn Desk.fill(edit self, chosen: Chosen, shares: HeldShares) -> Shares {
 
   @change_holds((edit draft) => {
     draft.book.check_unchanged(chosen)
-    draft.follow_approvals()
-    if draft.problem() is some(message) { fail FileProblem { message } }
+    draft.require_approvals()
     draft.book.fill(chosen.hold.order, shares, Clock.now())
   })
 
@@ -287,26 +290,43 @@ fn Desk.change_holds(edit self, change: readonly fn(edit Desk) fails Refusal | F
     // A file that's cut in the middle of a line is never saved over.
     claim if succeeds { contents is some(found) and found.last() == '\n' }
 
+    // This is run again if anything else changes the file meanwhile. The earlier try saved nothing,
+    // so if this one fails, that change mustn't be taken for its save.
     replacing = none
 
     // Starting afresh here would free the shares of every pending order.
-    saved = contents else fail error.other("the file has gone")
-    load_holds(edit draft.book, saved)
-    draft.holds.problem = none
+    load_holds(edit draft.book, contents else fail error.other(file_has_gone))
     change(edit draft)
-    encoded = hold_file.encode(draft.book.all_holds(), draft.book.record.parts)
-
-    // Another picker could put the file back as it was last seen, which has to count as a change.
-    draft.holds.seen = Frozen.of(encoded)
-    replacing = io.stat(@holds.path) else fail error.other("the file has gone")
+    encoded = draft.encode_holds()
+    replacing = io.stat(@holds.path) else fail error.other(file_has_gone)
     encoded
   }) catch e {
     if e is Refusal(refusal) { fail refusal }
     if e is FileProblem(problem) { fail problem }
-    may_be_saved = replacing is not none and (io.stat(@holds.path) catch _ { none }) != replacing
+    may_be_saved = may_be_replaced(@holds.path, replacing)
     fail FileProblem { message: "Can't save the holds: {e}", may_be_saved }
   }
 
   self = draft
   @revision += 1
+}
+
+const file_has_gone = "the file has gone"
+
+// Returns the holds file that this draft would save, and notes it as seen and good. Otherwise a
+// reload would miss another picker putting the file back as it was before.
+fn Desk.encode_holds(edit self) -> List<u8> {
+  encoded = hold_file.encode(@book.all_holds(), @book.record.parts)
+  (@holds.seen, @holds.problem) = (Frozen.of(encoded), none)
+  encoded
+}
+
+// Says whether a save that failed may still have replaced the file. `before` is how the file was as
+// the save began, or none if it never did.
+//
+// A save renames a new file over the old one, which changes its inode and its time. So a file that
+// looks the same wasn't replaced, within the limit that README.md gives. One that differs, or can't
+// be looked at, is left in doubt, since another picker may have saved by now.
+fn may_be_replaced(path: Path, before: io.Stat?) -> Bool {
+  before is not none and (io.stat(path) catch _ { none }) != before
 }
