@@ -52,6 +52,29 @@ pub type Desk {
   claim every method {
     @approvals.path == old @approvals.path and @holds.path == old @holds.path
   }
+  // `place`, `fill` and `release` each save at most once, and to the holds file. Each succeeds only
+  // once it has saved, and otherwise leaves the book as it was.
+  claim every pub method except [refresh] { io.update.calls.size <= 1 }
+  claim every pub method except [refresh] {
+    before io.update(path, _, _, _) { path == old @holds.path }
+  }
+  claim every pub method except [refresh] {
+    if succeeds { io.update returned _ } else { identical(@book, old @book) }
+  }
+  // `place` and `fill` read the holds first, once the wait is over, then the approvals, and the
+  // time last of all.
+  claim every pub method except [refresh, release] {
+    before io.read(path, _) { path == old @approvals.path and hold_file.parse called }
+  }
+  claim every pub method except [refresh, release] {
+    before Clock.now { io.read called }
+  }
+
+// True if the approvals have been read since the holds were, and the time since the approvals.
+spec fn is_read_afresh() -> Bool {
+  after hold_file.parse returned _ { io.read called }
+    and after io.read returned _ { Clock.now called }
+}
 
 // Loads both files. With `new_holds`, it creates the holds file, and fails if that's there already.
 pub fn Desk.open(
@@ -159,19 +182,12 @@ fn load_holds(edit book: Book, contents: [u8]) {
   book.replace_record(parts)
 }
 
-// The approvals and the time are read after the wait for other pickers, since an approval may be
-// cut or expire during it.
+// Places a hold. The approvals and the time are read after the wait for other pickers, since an
+// approval may be cut or expire during it. The claims that it shares with `fill` and `release` are
+// below `Desk`.
 pub fn Desk.place(edit self, hold: Hold) {
-  // The holds are read first, once the wait is over, then the approvals, and the time last of all.
-  claim before io.read(path, _) { path == old @approvals.path and hold_file.parse called }
-  claim before Clock.now { io.read called }
-  claim before Book.place(_, _, _) {
-    after hold_file.parse returned _ { io.read called }
-  }
-
-  claim before Book.place(_, _, _) {
-    after io.read returned _ { Clock.now called }
-  }
+  claim never uses files except [files.read, io.update]
+  claim before Book.place(_, _, _) { is_read_afresh() }
 
   // It saves what it read and this hold, and only if the file's unexpired rows cover all that's
   // then held and sold.
@@ -186,12 +202,6 @@ pub fn Desk.place(edit self, hold: Hold) {
         <= approved_in(approval_file.parse(contents), hold.ticker, now)
   }
 
-  claim never uses files except [files.read, io.update]
-  claim io.update.calls.size <= 1
-  claim before io.update(path, _, _, _) { path == old @holds.path }
-  claim if succeeds { io.update returned _ }
-  claim if fails { identical(@book, old @book) }
-
   @change_holds((edit draft) => {
     draft.require_approvals()
     draft.book.place(hold, Clock.now())
@@ -204,16 +214,8 @@ pub fn Desk.place(edit self, hold: Hold) {
 pub fn Desk.fill(edit self, chosen: Chosen, shares: HeldShares) -> Shares {
   spec hold = chosen.hold
 
-  // The holds are read first, once the wait is over, then the approvals, and the time last of all.
-  claim before io.read(path, _) { path == old @approvals.path and hold_file.parse called }
-  claim before Clock.now { io.read called }
-  claim before Book.fill(_, _, _, _) {
-    after hold_file.parse returned _ { io.read called }
-  }
-
-  claim before Book.fill(_, _, _, _) {
-    after io.read returned _ { Clock.now called }
-  }
+  claim never uses files except [files.read, io.update]
+  claim before Book.fill(_, _, _, _) { is_read_afresh() }
 
   // One save takes the shares from the hold, which is still as it was chosen, and records them.
   claim before hold_file.encode(holds, _) {
@@ -234,12 +236,6 @@ pub fn Desk.fill(edit self, chosen: Chosen, shares: HeldShares) -> Shares {
       )
   }
 
-  claim never uses files except [files.read, io.update]
-  claim io.update.calls.size <= 1
-  claim before io.update(path, _, _, _) { path == old @holds.path }
-  claim if succeeds { io.update returned _ }
-  claim if fails { identical(@book, old @book) }
-
   @change_holds((edit draft) => {
     draft.book.check_unchanged(chosen)
     draft.require_approvals()
@@ -253,6 +249,8 @@ pub fn Desk.fill(edit self, chosen: Chosen, shares: HeldShares) -> Shares {
 // Releases the hold that the trader was shown, and not one that another picker has put in its
 // place.
 pub fn Desk.release(edit self, chosen: Chosen) {
+  claim never uses files except [files.read, io.update]
+
   // It saves what it read, less exactly this hold.
   claim before hold_file.encode(holds, parts) {
     last hold_file.parse returned saved
@@ -260,12 +258,6 @@ pub fn Desk.release(edit self, chosen: Chosen) {
       and parts == saved.parts
       and is_up_to_date(chosen, saved.parts)
   }
-
-  claim never uses files except [files.read, io.update]
-  claim io.update.calls.size <= 1
-  claim before io.update(path, _, _, _) { path == old @holds.path }
-  claim if succeeds { io.update returned _ }
-  claim if fails { identical(@book, old @book) }
 
   @change_holds((edit draft) => {
     draft.book.check_unchanged(chosen)
