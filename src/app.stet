@@ -2,7 +2,7 @@
 import idmap { Id }
 import unicode
 import zone { Zone }
-import ./book { Chosen, HeldShares, Hold, Refusal, Security, parse_symbol }
+import ./book { Book, Chosen, HeldShares, Hold, Refusal, Security, parse_symbol }
 import ./desk { Desk, FileProblem }
 import ./search { Search }
 import ./wording
@@ -17,6 +17,18 @@ pub data HoldForm {
 
 // A fill that's being typed, for the hold as it was when the form opened.
 pub data FillForm { chosen: Chosen, shares: Text = "", problem: Text = "" }
+
+// The release question has only the hold that the trader is being asked about.
+pub type Dialog = hold(HoldForm) | fill(FillForm) | release(Chosen)
+
+// Notes whether the hold that this is about has changed or gone.
+fn Dialog.watch(edit self, book: Book) {
+  match edit self {
+    :hold(_) => {}
+    :fill(form) => form.chosen.watch(book)
+    :release(chosen) => chosen.watch(book)
+  }
+}
 
 const not_shares = "Shares must be a whole number, 1 or more."
 const notice_time = 6s
@@ -38,10 +50,7 @@ pub data App {
   selected_order: Text = "",
   // Set when a reload takes the selected hold off the screen, until the view has dealt with that.
   has_lost_hold: Bool = false,
-  form: HoldForm? = none,
-  filling: FillForm? = none,
-  // The hold that the trader is being asked about.
-  releasing: Chosen? = none,
+  dialog: Dialog? = none,
   // The hold that this picker last released, until it's put back.
   undoable: Hold? = none,
   notice: Notice? = none,
@@ -84,8 +93,7 @@ pub fn App.refresh(edit self) {
   @desk.refresh()
   if @ranked_revision == @desk.revision { return }
 
-  if edit @filling is some(form) { form.chosen.watch(@desk.book) }
-  if edit @releasing is some(chosen) { chosen.watch(@desk.book) }
+  if edit @dialog is some(dialog) { dialog.watch(@desk.book) }
 
   before = @selected_security()
   @rank()
@@ -117,14 +125,24 @@ fn App.select_afresh(edit self, row: Size) {
   (@selected, @selected_approval, @selected_order) = (row, 0, "")
 }
 
-pub fn App.open_form(edit self) {
-  if @selected_security() is some(security) { @form = HoldForm { security } }
+pub fn App.open_hold_form(edit self) {
+  if @selected_security() is some(security) { @dialog = :hold(HoldForm { security }) }
+}
+
+// Does what the open dialog is for.
+pub fn App.confirm_dialog(edit self) {
+  match @dialog {
+    some(:hold(_)) => @submit_hold()
+    some(:fill(_)) => @submit_fill()
+    some(:release(_)) => @confirm_release()
+    none => {}
+  }
 }
 
 // Places the form's hold. If that's refused, the form stays open and says why. It closes if the
 // hold may have been saved.
-pub fn App.submit_form(edit self) {
-  edit form = @form else return
+fn App.submit_hold(edit self) {
+  some(:hold(form)) = edit @dialog else return
   order = parse_symbol(form.order) else {
     form.problem = "Type the order's ID."
     return
@@ -144,21 +162,21 @@ pub fn App.submit_form(edit self) {
 
     if e is FileProblem(problem) and problem.may_be_saved {
       @notify_unsure("held", hold, problem)
-      @form = none
+      @dialog = none
     }
 
     return @refresh()
   }
 
-  @form = none
+  @dialog = none
   @notify("Held {wording.hold(hold)}.")
   @refresh()
 }
 
 // Records the form's fill. If that's refused, the form stays open and says why, unless its hold has
 // changed or gone, which no second try could mend. It also closes if the fill may have been saved.
-pub fn App.submit_fill(edit self) {
-  edit form = @filling else return
+fn App.submit_fill(edit self) {
+  some(:fill(form)) = edit @dialog else return
   (hold, typed) = (form.chosen.hold, unicode.trim(form.shares))
   shares = (if typed.is_empty() { some(hold.shares) } else { parse_typed_shares(typed) }) else {
     form.problem = not_shares
@@ -173,28 +191,30 @@ pub fn App.submit_fill(edit self) {
 
     if e is Refusal(:not_held | :changed(_)) {
       @notify(form.problem)
-      @filling = none
+      @dialog = none
     } else if e is FileProblem(problem) and problem.may_be_saved {
       @notify_unsure("filled", Hold { ..hold, shares }, problem)
-      @filling = none
+      @dialog = none
     }
 
     return @refresh()
   }
 
   @notify(wording.fill(Hold { ..hold, shares }, uncovered))
-  @filling = none
+  @dialog = none
   @refresh()
 }
 
-pub fn App.confirm_release(edit self) {
+fn App.confirm_release(edit self) {
   // The hold that's released is the one to undo. A refusal leaves the earlier one.
   claim every Desk.release(_, chosen) returned _ { @undoable == chosen.hold }
   claim @undoable == old @undoable
     or (Desk.release returned _ or Desk.release failed FileProblem { may_be_saved: true, .. })
-      and @undoable == (old @releasing)?.hold
+      and old @dialog is some(:release(asked))
+      and @undoable == asked.hold
 
-  asked = @releasing.take() else return
+  some(:release(asked)) = copy @dialog else return
+  @dialog = none
   @desk.release(asked) catch e {
     @refresh()
     match e {

@@ -8,6 +8,7 @@ import ./helpers/files {
   calls_in_a_save, fail_next_save_late, open_desk, saved, spoil, take_a_turn,
 }
 import ./helpers/samples { at, tesla }
+import ./helpers/screen { form_problem }
 
 with Clock = FakeClock { ms: at("10:00:00").ms() },
   Fs, Disk, FileInfo, FileControl = files.disk(),
@@ -17,8 +18,8 @@ with Clock = FakeClock { ms: at("10:00:00").ms() },
 fn with_release_to_undo(hold: Hold) -> App {
   var app = App.new(open_desk(), Zone.new_utc())
   app.desk.place(hold)
-  app.releasing = app.desk.book.choose(hold)
-  app.confirm_release()
+  app.dialog = :release(app.desk.book.choose(hold))
+  app.confirm_dialog()
   expect app.undoable == hold
   app
 }
@@ -104,21 +105,17 @@ fn ready_for(change: Change) -> App {
 
   var app = App.new(open_desk(), Zone.new_utc())
   if change is :hold {
-    app.form = HoldForm {
-      security: samples.id_of(app.desk.book, "TSLA"),
-      order: "A",
-      shares: "100",
-    }
-
+    security = samples.id_of(app.desk.book, "TSLA")
+    app.dialog = :hold(HoldForm { security, order: "A", shares: "100" })
     return app
   }
 
   app.desk.place(hold)
   chosen = app.desk.book.choose(hold)
-  if change is :fill {
-    app.filling = FillForm { chosen, shares: "40" }
+  app.dialog = if change is :fill {
+    :fill(FillForm { chosen, shares: "40" })
   } else {
-    app.releasing = chosen
+    :release(chosen)
   }
 
   app
@@ -126,18 +123,11 @@ fn ready_for(change: Change) -> App {
 
 fn App.make(edit self, change: Change) {
   @notice = none
-  match change {
-    :hold => @submit_form()
-    :fill => @submit_fill()
-    :release => @confirm_release()
-    :undo => @undo_release()
-  }
+  if change is :undo { @undo_release() } else { @confirm_dialog() }
 }
 
 // Returns what the trader is being told, which is in the form if that's still open.
-fn App.told(self) -> Text {
-  @form?.problem else @filling?.problem else @notice?.text else ""
-}
+fn App.told(self) -> Text { form_problem(self) else @notice?.text else "" }
 
 fn rows_of_a() -> List<Text> {
   Fs.files["holds.csv"].utf8_lossy().lines().filter(it => it.starts_with("A,")).map(it => "{it}")
@@ -228,12 +218,12 @@ test "a release that wasn't saved can't be undone, whenever another picker fills
   io.save("approvals.csv", samples.tesla_until_1600)
   var ready = App.new(open_desk(), Zone.new_utc())
   ready.desk.place(tesla("A", 600))
-  ready.releasing = ready.desk.book.choose(tesla("A", 600))
+  ready.dialog = :release(ready.desk.book.choose(tesla("A", 600)))
   Fs.failing_syncs = 1  // The new file can't be synced, so it never replaces the old one.
   with_pause(
     () => {
       var app = copy ready
-      app.confirm_release()
+      app.confirm_dialog()
       app.undo_release()
       expect app.told() == "Nothing to undo."
     },

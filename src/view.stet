@@ -68,9 +68,7 @@ pub fn show(edit app: App) {
   if replace(edit app.has_lost_hold, false) and ui.has_focus("holds") { ui.focus("search") }
 
   ui.key_help()
-  dialogs.hold_form(edit app, now)
-  dialogs.fill_form(edit app)
-  dialogs.release_question(edit app)
+  dialogs.show(edit app, now)
 }
 
 fn status(app: App) {
@@ -94,7 +92,7 @@ fn search_panel(edit app: App, now: Moment) {
     ui.row(gap: 1, () => {
       ui.label(">", style: matched)
       if ui.text_input("search", edit app.typed, placeholder: "ticker or issuer name") {
-        app.open_form()
+        app.open_hold_form()
       }
 
       if ui.has_changed("typed", app.typed) { app.search() }
@@ -204,12 +202,12 @@ fn holds_panel(edit app: App, security: Id<Security>, now: Moment) {
 
     // A dialog gives the focus back to where it was, which has to be the search however it closes.
     if ui.is_pressed(:enter, help: "release") {
-      app.releasing = app.desk.book.choose(holds[selected])
+      app.dialog = :release(app.desk.book.choose(holds[selected]))
       ui.focus("search")
     }
 
     if ui.is_pressed(:char('f'), help: "fill") {
-      app.filling = FillForm { chosen: app.desk.book.choose(holds[selected]) }
+      app.dialog = :fill(FillForm { chosen: app.desk.book.choose(holds[selected]) })
       ui.focus("search")
     }
 

@@ -82,4 +82,10 @@ pub fn Picker.tesla(edit self) -> Text {
 
 // Returns what the open form says is wrong, or none if no form is open. On the screen, that can be
 // wrapped, or mistaken for the warning under the panels.
-pub fn Picker.form_problem(self) -> Text? { @app.form?.problem else @app.filling?.problem }
+pub fn form_problem(app: App) -> Text? {
+  match try app.dialog {
+    :hold(form) => form.problem
+    :fill(form) => form.problem
+    :release(_) => none
+  }
+}

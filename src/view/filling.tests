@@ -5,7 +5,7 @@ import system { FakeLog }
 import ../helpers/files { approve, recorded, spoil }
 import ../helpers/keys { backspace, down, escape }
 import ../helpers/samples { at, no_holds, north, tesla_until_1600 }
-import ../helpers/screen { Picker }
+import ../helpers/screen { Picker, form_problem }
 
 with Clock = FakeClock { ms: at("10:00:00").ms(), frozen: true },
   Fs, Disk, FileInfo, FileControl = files.disk(),
@@ -176,7 +176,7 @@ test "a fill is refused for a hold that has gone before bad approvals, and those
   spoil("approvals.csv")
   screen = picker.press("101\r")
   expect screen.contains("Record a fill") and not screen.contains("Too many shares")
-  expect picker.form_problem() == "Can't load the approvals: it has no column named ticker"
+  expect form_problem(picker.app) == "Can't load the approvals: it has no column named ticker"
 
   Fs.write_file("holds.csv", no_holds)
   closed = picker.press("\r")

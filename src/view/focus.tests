@@ -62,7 +62,7 @@ type Happening =
 type HoldsKey = Stroke
   where it is :down | :enter | :fill | :digit | :yes | :no | :escape | :undo | :reload
 
-fn Picker.is_asking(self) -> Bool { @app.filling is not none or @app.releasing is not none }
+fn Picker.is_asking(self) -> Bool { @app.dialog is some(:fill(_) | :release(_)) }
 
 // Returns the ticker and the order of the hold that the focus is on.
 fn Picker.focused_hold(self) -> (Text, Text)? {

@@ -4,7 +4,7 @@ import system { FakeLog }
 import ../helpers/files { saved_holds, spoil }
 import ../helpers/keys { backspace, escape, reload }
 import ../helpers/samples { at, tesla_until_1600 }
-import ../helpers/screen { Picker }
+import ../helpers/screen { Picker, form_problem }
 
 with Clock = FakeClock { ms: at("10:00:00").ms(), frozen: true },
   Fs, Disk, FileInfo, FileControl = files.disk(),
@@ -61,7 +61,7 @@ test "a hold is refused for bad approvals before its order's ID, and for that be
 
   spoil("approvals.csv")
   _ = picker.press("\r")
-  expect picker.form_problem() == "Can't load the approvals: it has no column named ticker"
+  expect form_problem(picker.app) == "Can't load the approvals: it has no column named ticker"
 }
 
 test "with both files bad, the form names the holds, and the warning names the approvals first" {
@@ -72,7 +72,7 @@ test "with both files bad, the form names the holds, and the warning names the a
   screen = picker.press("\r").replace("\n", " ")
   expect screen.contains("Hold TSLA")
   expect screen.contains("Can't save the holds: its first line must be")
-  expect picker.form_problem()
+  expect form_problem(picker.app)
     == "Can't save the holds: its first line must be order,ticker,shares or "
       + "order,ticker,shares,time,lender,expires"
   expect screen.contains("Can't load the approvals: it has no column named ticker")
@@ -112,7 +112,7 @@ test "Esc drops the form, and Enter does nothing if nothing matches" {
   var picker = Picker.start()
   _ = picker.press("\rA\r10")
   expect not picker.press(escape).contains("Hold AAPL")
-  expect picker.press("zzz\r").contains("0 matches") and picker.app.form is none
+  expect picker.press("zzz\r").contains("0 matches") and picker.app.dialog is none
   expect picker.app.desk.book.all_holds().is_empty()
 }
 
