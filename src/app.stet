@@ -2,7 +2,7 @@
 import idmap { Id }
 import unicode
 import zone { Zone }
-import ./book { Book, Chosen, HeldShares, Hold, Refusal, Security, parse_symbol }
+import ./book { Book, Chosen, HeldShares, Hold, Refusal, Security, Shares, parse_symbol }
 import ./desk { Desk, FileProblem }
 import ./search { Search }
 import ./wording
@@ -66,11 +66,6 @@ pub fn App.selected_security(self) -> Id<Security>? { @matches.get(@selected) }
 
 fn App.notify(edit self, take text: Text) { @notice = Notice { text, posted: Clock.monotonic() } }
 
-// Says that a change may be in the file, though its save failed. `verb` is such as "filled".
-fn App.notify_unsure(edit self, verb: Str, hold: Hold, problem: FileProblem) {
-  @notify("May have {verb} {wording.hold(hold)}, so check the holds. {problem.message}")
-}
-
 // Returns the last notice, until it has had its time.
 pub fn App.current_notice(self) -> Text? {
   notice = try @notice
@@ -129,83 +124,28 @@ pub fn App.open_hold_form(edit self) {
   if @selected_security() is some(security) { @dialog = :hold(HoldForm { security }) }
 }
 
-// Does what the open dialog is for.
+// What came of a change to the holds. All but `saved` have the reason, in the trader's words.
+type Outcome =
+  | saved
+  | refused(Text)  // The file is as it was, so it can be tried again.
+  | stale(Text)    // The chosen hold has changed or gone, which no second try could mend.
+  | unsure(Text)   // The save failed, but the change may be in the file.
+
+fn outcome_of(change: fn() fails Refusal | FileProblem) -> Outcome {
+  change() catch e {
+    return match e {
+      Refusal(refusal) if refusal is :not_held | :changed(_) => :stale(wording.refusal(refusal))
+      Refusal(refusal) => :refused(wording.refusal(refusal))
+      FileProblem(problem) if problem.may_be_saved => :unsure(problem.message)
+      FileProblem(problem) => :refused(problem.message)
+    }
+  }
+
+  :saved
+}
+
+// Closes the dialog, and does what it's for. A form that's refused is put back, and says why.
 pub fn App.confirm_dialog(edit self) {
-  match @dialog {
-    some(:hold(_)) => @submit_hold()
-    some(:fill(_)) => @submit_fill()
-    some(:release(_)) => @confirm_release()
-    none => {}
-  }
-}
-
-// Places the form's hold. If that's refused, the form stays open and says why. It closes if the
-// hold may have been saved.
-fn App.submit_hold(edit self) {
-  some(:hold(form)) = edit @dialog else return
-  order = parse_symbol(form.order) else {
-    form.problem = "Type the order's ID."
-    return
-  }
-
-  shares = parse_typed_shares(unicode.trim(form.shares)) else {
-    form.problem = not_shares
-    return
-  }
-
-  hold = Hold { order, ticker: @desk.book.securities.at(form.security).ticker, shares }
-  @desk.place(hold) catch e {
-    form.problem = match e {
-      Refusal(refusal) => wording.refusal(refusal)
-      FileProblem(problem) => problem.message
-    }
-
-    if e is FileProblem(problem) and problem.may_be_saved {
-      @notify_unsure("held", hold, problem)
-      @dialog = none
-    }
-
-    return @refresh()
-  }
-
-  @dialog = none
-  @notify("Held {wording.hold(hold)}.")
-  @refresh()
-}
-
-// Records the form's fill. If that's refused, the form stays open and says why, unless its hold has
-// changed or gone, which no second try could mend. It also closes if the fill may have been saved.
-fn App.submit_fill(edit self) {
-  some(:fill(form)) = edit @dialog else return
-  (hold, typed) = (form.chosen.hold, unicode.trim(form.shares))
-  shares = (if typed.is_empty() { some(hold.shares) } else { parse_typed_shares(typed) }) else {
-    form.problem = not_shares
-    return
-  }
-
-  uncovered = @desk.fill(form.chosen, shares) catch e {
-    form.problem = match e {
-      Refusal(refusal) => wording.refusal(refusal)
-      FileProblem(problem) => problem.message
-    }
-
-    if e is Refusal(:not_held | :changed(_)) {
-      @notify(form.problem)
-      @dialog = none
-    } else if e is FileProblem(problem) and problem.may_be_saved {
-      @notify_unsure("filled", Hold { ..hold, shares }, problem)
-      @dialog = none
-    }
-
-    return @refresh()
-  }
-
-  @notify(wording.fill(Hold { ..hold, shares }, uncovered))
-  @dialog = none
-  @refresh()
-}
-
-fn App.confirm_release(edit self) {
   // The hold that's released is the one to undo. A refusal leaves the earlier one.
   claim every Desk.release(_, chosen) returned _ { @undoable == chosen.hold }
   claim @undoable == old @undoable
@@ -213,25 +153,65 @@ fn App.confirm_release(edit self) {
       and old @dialog is some(:release(asked))
       and @undoable == asked.hold
 
-  some(:release(asked)) = copy @dialog else return
-  @dialog = none
-  @desk.release(asked) catch e {
-    @refresh()
-    match e {
-      Refusal(refusal) => @notify(wording.refusal(refusal))
-      FileProblem(problem) if problem.may_be_saved => {
-        @notify_unsure("released", asked.hold, problem)
-        if @desk.book.is_released(asked) { @undoable = asked.hold }
-      }
-      FileProblem(problem) => @notify(problem.message)
-    }
+  dialog = @dialog.take() else return
+  match dialog {
+    :hold(form) => @place_hold(form)
+    :fill(form) => @record_fill(form)
+    :release(chosen) => @release_hold(chosen)
+  }
+}
 
-    return
+fn App.place_hold(edit self, form: HoldForm) {
+  order = parse_symbol(form.order) else return @reopen_hold(form, "Type the order's ID.")
+  shares = parse_typed_shares(unicode.trim(form.shares)) else return @reopen_hold(form, not_shares)
+  hold = Hold { order, ticker: @desk.book.securities.at(form.security).ticker, shares }
+  match outcome_of(() => @desk.place(hold)) {
+    :saved => @notify("Held {wording.hold(hold)}.")
+    :refused(reason) | :stale(reason) => @reopen_hold(form, reason)
+    :unsure(reason) => @notify(wording.may_have("held", hold, reason))
   }
 
-  @undoable = asked.hold
-  @notify("Released {wording.hold(asked.hold)}.")
   @refresh()
+}
+
+fn App.reopen_hold(edit self, form: HoldForm, problem: Str) {
+  @dialog = :hold(HoldForm { ..form, problem })
+}
+
+fn App.record_fill(edit self, form: FillForm) {
+  (hold, typed) = (form.chosen.hold, unicode.trim(form.shares))
+  shares = (if typed.is_empty() { some(hold.shares) } else { parse_typed_shares(typed) })
+    else return @reopen_fill(form, not_shares)
+  filled = Hold { ..hold, shares }
+  var uncovered: Shares = 0
+  match outcome_of(() => uncovered = @desk.fill(form.chosen, shares)) {
+    :saved => @notify(wording.fill(filled, uncovered))
+    :refused(reason) => @reopen_fill(form, reason)
+    :stale(reason) => @notify(reason)
+    :unsure(reason) => @notify(wording.may_have("filled", filled, reason))
+  }
+
+  @refresh()
+}
+
+fn App.reopen_fill(edit self, form: FillForm, problem: Str) {
+  @dialog = :fill(FillForm { ..form, problem })
+}
+
+fn App.release_hold(edit self, chosen: Chosen) {
+  outcome = outcome_of(() => @desk.release(chosen))
+  @refresh()  // This comes first, since only the file can say whether an unsure release was made.
+  match outcome {
+    :saved => {
+      @undoable = chosen.hold
+      @notify("Released {wording.hold(chosen.hold)}.")
+    }
+    :refused(reason) | :stale(reason) => @notify(reason)
+    :unsure(reason) => {
+      if @desk.book.is_released(chosen) { @undoable = chosen.hold }
+      @notify(wording.may_have("released", chosen.hold, reason))
+    }
+  }
 }
 
 // Puts back the hold that was last released. It's placed as a new one is, since its shares may have
@@ -251,25 +231,19 @@ pub fn App.undo_release(edit self) {
     }
 
   hold = @undoable else return @notify("Nothing to undo.")
-  @desk.place(hold) catch e {
-    reason = match e {
-      Refusal(refusal) => wording.refusal(refusal)
-      FileProblem(problem) => problem.message
-    }
-
-    // If the hold did get back, it could be filled before a second try put it back again.
-    if e is FileProblem(problem) and problem.may_be_saved {
+  match outcome_of(() => @desk.place(hold)) {
+    :saved => {
       @undoable = none
-      @notify_unsure("restored", hold, problem)
-    } else {
-      @notify("Can't restore {wording.hold(hold)}. {reason}")
+      @notify("Restored {wording.hold(hold)}.")
     }
-
-    return @refresh()
+    :refused(reason) | :stale(reason) => @notify("Can't restore {wording.hold(hold)}. {reason}")
+    :unsure(reason) => {
+      // If the hold did get back, it could be filled before a second try put it back again.
+      @undoable = none
+      @notify(wording.may_have("restored", hold, reason))
+    }
   }
 
-  @undoable = none
-  @notify("Restored {wording.hold(hold)}.")
   @refresh()
 }
 

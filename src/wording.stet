@@ -11,6 +11,11 @@ pub fn fill(filled: Hold, uncovered: Shares) -> Text {
   "Filled {hold(filled)}.{if uncovered > 0 { " {shares(uncovered)} not covered." } else { "" }}"
 }
 
+// Says that a change may be in the file, though its save failed. `verb` is such as "filled".
+pub fn may_have(verb: Str, changed: Hold, reason: Str) -> Text {
+  "May have {verb} {hold(changed)}, so check the holds. {reason}"
+}
+
 pub fn refusal(reason: Refusal) -> Text {
   match reason {
     :already_held(held) => "There's already a hold of {hold(held)}."
