@@ -2,6 +2,7 @@
 import clock { FakeClock }
 import io
 import system { FakeLog }
+import extra/term_ui as ui
 import ../helpers/files { fail_next_save_late, mend_syncs, recorded, saved_holds }
 import ../helpers/keys { Stroke, down, escape, reload, sent_for }
 import ../helpers/samples { at, no_holds, tesla_ford_and_cf }
@@ -39,6 +40,21 @@ test "a key that comes just as the selected hold is seen to go doesn't act on th
   picker.pass(each(0s, 1s))
   _ = picker.press(each("f\r", "{reload}f\r", "\ry", "{reload}\ry"))
   expect saved_holds() == ["B 200 TSLA"] and recorded().is_empty()
+}
+
+test "a key and a timer that are due together never share a pass of a view" {
+  var session = ui.Session.new((80, 24)), passes = List<(Bool, Bool)>()
+  for _ in 0..2 {
+    _ = session.render((edit provider) => with ui.View = edit provider {
+      passes.push((ui.every("timer", 1s), ui.is_pressed(:char('f'))))
+    })
+
+    if each(true, false) { session.advance(1s) }
+    session.send_keys("f")
+    session.advance(1s)
+  }
+
+  expect passes.has((true, false)) and passes.has((false, true)) and not passes.has((true, true))
 }
 
 test "the focus stays on its hold when another picker releases a different one" {

@@ -3,7 +3,7 @@ import clock { FakeClock }
 import system { FakeLog }
 import ../helpers/files
 import ../helpers/keys { down }
-import ../helpers/samples { at }
+import ../helpers/samples { at, no_holds }
 import ../helpers/screen { Picker }
 
 with Clock = FakeClock { ms: at("10:00:00").ms(), frozen: true },
@@ -35,6 +35,18 @@ test "when the selected hold goes, the next one is selected, or else the last" {
   expect picker.press("\t\t{down}{down}\ry").contains("Released 3 AAPL for order C.")
   expect picker.press("\t\t\ry").contains("Released 4 AAPL for order D.")
   expect picker.press("\t\t\ry").contains("Released 2 AAPL for order B.")
+}
+
+test "the hold that takes the selected one's place is then the one that stays selected" {
+  Fs.write_file("holds.csv", "{no_holds}B,AAPL,2\nE,AAPL,5\n")
+  var picker = Picker.start()
+  for rows in ["E,AAPL,5\n", each("E,AAPL,5\n", ""), "A,AAPL,1\nB,AAPL,2\nE,AAPL,5\nF,AAPL,6\n"] {
+    _ = picker.press("")
+    Fs.write_file("holds.csv", no_holds + rows)
+    _ = picker.idle(1s)
+  }
+
+  expect picker.press("\t\t\r").contains("Release 5 AAPL for order E?")
 }
 
 test "when the selected security leaves the list, the next one's first hold is selected" {
