@@ -5,6 +5,7 @@ import zone { Zone }
 import ./book { Book, Chosen, HeldShares, Hold, Refusal, Security, Shares, parse_symbol }
 import ./desk { Desk, FileProblem }
 import ./search { Search }
+import ./selection { Selection }
 import ./wording
 
 // A hold that's being typed. Its security is fixed, whatever happens to the list behind it.
@@ -40,16 +41,9 @@ pub data App {
   desk: Desk,
   zone: Zone,
   typed: Text = "",
-  // The ranking of `typed`, which is kept because the screen is drawn far more often than it
-  // changes.
-  matches: List<Id<Security>> = [],
-  ranked_revision: Int = 0,
-  selected: Size = 0,
-  selected_approval: Size = 0,
-  // The order whose hold is selected. Its row changes as other holds come and go.
-  selected_order: Text = "",
-  // Set when a reload takes the selected hold off the screen, until the view has dealt with that.
-  has_lost_hold: Bool = false,
+  selection: Selection,
+  // The revision of the desk that the selection and the dialog have caught up with.
+  seen_revision: Int,
   dialog: Dialog? = none,
   // The hold that this picker last released, until it's put back.
   undoable: Hold? = none,
@@ -57,12 +51,9 @@ pub data App {
 }
 
 pub fn App.new(take desk: Desk, take zone: Zone) -> App {
-  var app = App { desk, zone }
-  app.search()
-  app
+  selection = Selection.new(Search.new("").rank(desk.book), desk.book)
+  App { seen_revision: desk.revision, desk, zone, selection }
 }
-
-pub fn App.selected_security(self) -> Id<Security>? { @matches.get(@selected) }
 
 fn App.notify(edit self, take text: Text) { @notice = Notice { text, posted: Clock.monotonic() } }
 
@@ -72,34 +63,19 @@ pub fn App.current_notice(self) -> Text? {
   if Clock.monotonic() - notice.posted < notice_time { notice.text } else { none }
 }
 
-fn App.rank(edit self) {
-  @matches = Search.new(@typed).rank(@desk.book)
-  @ranked_revision = @desk.revision
-}
+fn App.matches(self) -> List<Id<Security>> { Search.new(@typed).rank(@desk.book) }
 
-// Ranks what has been typed, and selects the best match.
-pub fn App.search(edit self) {
-  @rank()
-  @select_afresh(0)
-}
+// Lists what matches the typed text, and selects the best match.
+pub fn App.search(edit self) { @selection = Selection.new(@matches(), @desk.book) }
 
-// Catches up with the files. The selection follows its security, if that's still listed.
+// Loads whichever files have changed, and tells the dialog and the selection.
 pub fn App.refresh(edit self) {
   @desk.refresh()
-  if @ranked_revision == @desk.revision { return }
+  if @seen_revision == @desk.revision { return }
 
+  @seen_revision = @desk.revision
   if edit @dialog is some(dialog) { dialog.watch(@desk.book) }
-
-  before = @selected_security()
-  @rank()
-  if @matches.find_where(id => id == before) is some(row) {
-    @selected = row
-    ticker = @desk.book.securities.at(@matches[row]).ticker
-    if @desk.book.find_hold(@selected_order)?.ticker != ticker { @has_lost_hold = true }
-  } else {
-    @select_afresh(0)
-    @has_lost_hold = true
-  }
+  @selection.follow(@matches(), @desk.book)
 }
 
 pub fn App.reload(edit self) {
@@ -111,17 +87,8 @@ pub fn App.reload(edit self) {
   }
 }
 
-pub fn App.select(edit self, row: Size) {
-  if row != @selected { @select_afresh(row) }
-}
-
-// Selects a security, with its first approval and its first hold.
-fn App.select_afresh(edit self, row: Size) {
-  (@selected, @selected_approval, @selected_order) = (row, 0, "")
-}
-
 pub fn App.open_hold_form(edit self) {
-  if @selected_security() is some(security) { @dialog = :hold(HoldForm { security }) }
+  if @selection.security() is some(security) { @dialog = :hold(HoldForm { security }) }
 }
 
 // What came of a change to the holds. All but `saved` have the reason, in the trader's words.

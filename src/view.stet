@@ -5,6 +5,7 @@ import extra/tui { Run, Style }
 import ./app { App, FillForm }
 import ./book { Security, Total }
 import ./dialogs
+import ./focus
 import ./search { Search }
 import ./wording
 
@@ -39,13 +40,13 @@ const hold_columns = [
 ]
 
 // This runs again after every key or timer, so change the state only inside a handler, such as
-// `if ui.is_pressed(…)` or `if ui.every(…)`.
+// `if ui.is_pressed(…)` or `if ui.every(…)`, or when a list returns a different row.
 pub fn show(edit app: App) {
   now = Clock.now()
   _ = ui.every("clock", tick)
 
   search_panel(edit app, now)
-  if app.selected_security() is some(security) {
+  if app.selection.security() is some(security) {
     ui.row(height: :percent(38), () => {
       approvals_panel(edit app, security, now)
       holds_panel(edit app, security, now)
@@ -55,20 +56,27 @@ pub fn show(edit app: App) {
   status(app)
   if ui.is_pressed(:escape, help: "new search") {
     app.typed.clear()
-    ui.focus("search")
+    ui.focus(focus.search)
   }
 
-  undo_help = if app.undoable is none { "" } else { "undo" }
-  if ui.is_pressed(:char('g'), mods: :ctrl, help: undo_help) { app.undo_release() }
-  if ui.is_pressed(:char('r'), mods: :ctrl, help: "reload") { app.reload() }
+  reloads(edit app)
   if ui.is_pressed(:char('q'), mods: :ctrl, help: "quit") { ui.quit() }
-  if ui.every("refresh", refresh_interval) { app.refresh() }
-
-  // Keys mustn't act on a hold that has only taken the place of the one that the trader chose.
-  if replace(edit app.has_lost_hold, false) and ui.has_focus("holds") { ui.focus("search") }
 
   ui.key_help()
   dialogs.show(edit app, now)
+}
+
+// Apart from confirming a dialog, only these reload the files, and so can take away the selected
+// hold. The timer needn't come after the keys, since no run of the view gets both it and a key. But
+// all three have to come before `leave_if_gone`, or the next key could act on a different hold.
+fn reloads(edit app: App) {
+  before = app.selection.hold()
+  undo_help = if app.undoable is none { "" } else { "undo" }
+  if ui.is_pressed(:char('g'), mods: :ctrl, help: undo_help) { app.undo_release() }
+  if ui.is_pressed(:char('r'), mods: :ctrl, help: "reload") { app.reload() }
+  if ui.every("refresh", refresh_interval) { app.refresh() }
+
+  focus.leave_if_gone(before, app.selection.hold())
 }
 
 fn status(app: App) {
@@ -78,7 +86,7 @@ fn status(app: App) {
 
   if app.current_notice() is some(notice) { return ui.text(notice, style: Style { bold: true }) }
 
-  hint = if ui.has_focus("search") {
+  hint = if ui.has_focus(focus.search) {
     "Up and Down select. Enter places a hold. To fill or release one, Tab to it."
   } else {
     "Up and Down select. Tab goes to the next panel."
@@ -91,12 +99,12 @@ fn search_panel(edit app: App, now: Moment) {
   ui.panel("Locate Picker", height: :fill, () => {
     ui.row(gap: 1, () => {
       ui.label(">", style: matched)
-      if ui.text_input("search", edit app.typed, placeholder: "ticker or issuer name") {
+      if ui.text_input(focus.search, edit app.typed, placeholder: "ticker or issuer name") {
         app.open_hold_form()
       }
 
       if ui.has_changed("typed", app.typed) { app.search() }
-      ui.label(app.matches.size.with_noun("match", "matches"), style: muted)
+      ui.label(app.selection.securities.size.with_noun("match", "matches"), style: muted)
       ui.label(app.zone.format("%T %Z", now))
     })
 
@@ -110,11 +118,11 @@ fn security_table(edit app: App, now: Moment) {
   selected = ui.table_list(
     "securities",
     security_columns,
-    app.matches.size,
-    app.selected,
+    app.selection.securities.size,
+    app.selection.security_row,
     takes_focus: false,
     (row, column) => {
-      id = app.matches[row]
+      id = app.selection.securities[row]
       match column {
         0 => highlighted(app.desk.book.securities.at(id).ticker, search)
         1 => highlighted(app.desk.book.securities.at(id).issuer, search)
@@ -131,7 +139,9 @@ fn security_table(edit app: App, now: Moment) {
       }
     },
   )
-  app.select(selected)
+  if selected != app.selection.security_row {
+    app.selection.select_security(selected, app.desk.book)
+  }
 }
 
 // Shows a name, with the characters that matched picked out.
@@ -165,11 +175,11 @@ fn approvals_panel(edit app: App, security: Id<Security>, now: Moment) {
   ui.panel("{ticker} approvals, loaded at {loaded}", width: :percent(68), () => {
     if approvals.is_empty() { return ui.label("None in the approval file", style: muted) }
 
-    app.selected_approval = ui.table_list(
+    app.selection.approval_row = ui.table_list(
       "approvals",
       approval_columns,
       approvals.size,
-      app.selected_approval,
+      app.selection.approval_row,
       (row, column) => {
         approval = approvals[row]
         is_live = approval.is_live(now)
@@ -187,28 +197,31 @@ fn approvals_panel(edit app: App, security: Id<Security>, now: Moment) {
 }
 
 fn holds_panel(edit app: App, security: Id<Security>, now: Moment) {
-  holds = app.desk.book.holds_of(security)
   ui.panel("Holds", width: :fill, () => {
-    if holds.is_empty() { return ui.label("No pending orders", style: muted) }
+    edit selection = app.selection
+    if selection.holds.is_empty() { return ui.label("No pending orders", style: muted) }
 
-    // If the selected order has gone, this is the one after it, or else the last.
-    current = holds.find_where(it => it.order >= app.selected_order) else (holds.size - 1)
-    selected = ui.table_list("holds", hold_columns, holds.size, current, (row, column) => {
-      hold = holds[row]
-      if column == 0 { name_cell(hold.order) } else { shares_cell(hold.shares) }
-    })
+    selected = ui.table_list(
+      focus.holds,
+      hold_columns,
+      selection.holds.size,
+      selection.hold_row,
+      (row, column) => {
+        hold = selection.holds[row]
+        if column == 0 { name_cell(hold.order) } else { shares_cell(hold.shares) }
+      },
+    )
 
-    app.selected_order = holds[selected].order
+    if selected != selection.hold_row { selection.select_hold(selected) }
 
-    // A dialog gives the focus back to where it was, which has to be the search however it closes.
     if ui.is_pressed(:enter, help: "release") {
-      app.dialog = :release(app.desk.book.choose(holds[selected]))
-      ui.focus("search")
+      app.dialog = :release(app.desk.book.choose(selection.holds[selected]))
+      focus.leave_for_dialog()
     }
 
     if ui.is_pressed(:char('f'), help: "fill") {
-      app.dialog = :fill(FillForm { chosen: app.desk.book.choose(holds[selected]) })
-      ui.focus("search")
+      app.dialog = :fill(FillForm { chosen: app.desk.book.choose(selection.holds[selected]) })
+      focus.leave_for_dialog()
     }
 
     uncovered = app.desk.book.uncovered(security, now)

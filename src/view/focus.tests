@@ -83,11 +83,12 @@ fn Picker.is_asking(self) -> Bool { @app.dialog is some(:fill(_) | :release(_)) 
 // Returns the ticker and the order of the hold that the focus is on.
 fn Picker.focused_hold(self) -> (Text, Text)? {
   if @session.focused_name() != "holds" { return none }
-  (@app.desk.book.securities.at(try @app.selected_security()).ticker, @app.selected_order)
+  hold = try @app.selection.hold()
+  (hold.ticker, hold.order)
 }
 
 fn Picker.is_listing(self, ticker: Str, order: Str) -> Bool {
-  @app.matches.has(samples.id_of(@app.desk.book, ticker))
+  @app.selection.securities.has(samples.id_of(@app.desk.book, ticker))
     and @app.desk.book.all_holds().any(it => it.ticker == ticker and it.order == order)
 }
 

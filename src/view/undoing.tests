@@ -157,9 +157,9 @@ test "Ctrl-G works in any panel, whatever is selected, and leaves the selection 
   _ = picker.press(escape)
   keys = each("", down, "inc{down}", "zzz", "\t", "{down}\t", "{down}\t\t")
   expect picker.press(keys).contains("ctrl+g undo")
-  (typed, selected) = (picker.app.typed, picker.app.selected_security())
+  (typed, selected) = (picker.app.typed, picker.app.selection.security())
   expect picker.press(undo).contains("Restored 100 TSLA for order A.")
-  expect picker.app.typed == typed and picker.app.selected_security() == selected
+  expect picker.app.typed == typed and picker.app.selection.security() == selected
 }
 
 test "Ctrl-G does nothing in the fill form or the release question" {
