@@ -102,13 +102,15 @@ fn screen() -> Text {
   pane.frame(0).text()
 }
 
+fn screen_words() -> Text { screen().words().list().join(" ") }
+
 // Runs the picker, and returns its exit code and the words that it showed at this time.
 fn main_and_screen_at(time: Duration) -> (u8, Text) {
   tasks.all(
     () => main(),
     () => {
       _ = tasks.sleep(time)
-      screen().words().list().join(" ")
+      screen_words()
     },
   )
 }
@@ -119,6 +121,35 @@ fn first_screen(then: Str = "") -> Text {
   (code, shown) = main_and_screen_at(1s)
   expect code == 0
   shown
+}
+
+const sample_approvals: [u8] = embed "../sample/approvals.csv"
+
+test "the example in README.md runs as shown" {
+  run_as_written()
+  io.save("approvals.csv", sample_approvals)
+  io.remove("holds.csv")
+  Env.arguments = ["--new-holds", "approvals.csv", "holds.csv"]
+  steps = [
+    ("tesla", "4,200 0 0 4,200", "1 match"),
+    ("\rORD-1\r2000\r", "4,200 2,000 0 2,200", "Held 2,000 TSLA for order ORD-1."),
+    ("\t\tf1500\r", "4,200 500 1,500 2,200", "Filled 1,500 TSLA for order ORD-1."),
+    ("\t\t\ry", "4,200 0 1,500 2,700", "Released 500 TSLA for order ORD-1."),
+  ]
+  for i, (typed, _, _) in steps { Stdin.after(500ms + 1s * i, typed) }
+  Stdin.after(5s, quit)
+  (code, _) = tasks.all(
+    () => main(),
+    () => for (_, figures, message) in steps {
+      _ = tasks.sleep(1s)
+      expect screen_words().contains("Tesla Inc. {figures}") and screen().contains(message)
+    },
+  )
+  expect code == 0
+  expect run_fills().1.lines()[1..].map(it => it.cut(',').1 else "") == [
+    "ORD-1,TSLA,1200,Elm Custody,2099-01-02T17:00:00Z",
+    "ORD-1,TSLA,300,Northbank,2099-01-02T21:00:00Z",
+  ]
 }
 
 test "the first start needs --new-holds, and the next has its holds" {
